@@ -1,0 +1,104 @@
+// Turns exact amplitudes and phases into the codes that an attenuator and a phase shifter take.
+
+// A code fits in a 32-bit register.
+pub type MaxCode = Int where 1 <= it <= 4_294_967_295
+pub type CodeCount = Int where 1 <= it <= 4_294_967_296
+
+pub type StepDb = F64 where it > 0.0 and it.is_finite(), "has to be above 0"
+
+// Code 0 is off, and `max_code` is full amplitude. Each code below that is `step_db` weaker than
+// the one above it, or with no step, the amplitude is in proportion to the code.
+pub data Attenuator { max_code: MaxCode, step_db: StepDb? = none }
+
+// Returns the amplitude that a code gives, from 0 to 1.
+pub fn Attenuator.amplitude(self, code: Int) -> F64 {
+  if code == 0 { 0.0 } else { @level(F64(code)) }
+}
+
+// The scale as a smooth curve, which also has values between the codes.
+fn Attenuator.level(self, position: F64) -> F64 {
+  step_db = @step_db else return position / F64(@max_code)
+  F64(10.0).pow((position - F64(@max_code)) * step_db / 20.0)
+}
+
+// Whether an amplitude is nearer to this code, or to one above it, than to the code below.
+fn Attenuator.reaches(self, amplitude: F64, code: Int) -> Bool {
+  // The level can underflow to 0, and silence mustn't reach it even then.
+  amplitude > 0.0 and amplitude >= @level(F64(code) - 0.5)
+}
+
+// Returns the nearest code on the attenuator's scale. A tie goes to the higher one.
+pub fn Attenuator.code(self, amplitude: F64) -> Int {
+  claim 0 <= result <= @max_code
+  claim if amplitude <= 0.0 { result == 0 }
+
+  @search(amplitude, 0, @max_code)
+}
+
+// A binary search keeps amplitudes in order however `level` rounds, which a logarithm wouldn't
+// guarantee: where two searches part, the stronger amplitude takes the upper half.
+fn Attenuator.search(self, amplitude: F64, low: Int, high: Int) -> Int {
+  require 0 <= low <= high <= @max_code
+  claim low <= result <= high
+  claim result == low or @reaches(amplitude, result)
+  claim result == high or not @reaches(amplitude, result + 1)
+  decreases high - low
+
+  if low == high { return low }
+  middle = (low + high + 1) / 2
+  if @reaches(amplitude, middle) {
+    @search(amplitude, middle, high)
+  } else {
+    @search(amplitude, low, middle - 1)
+  }
+}
+
+pub proof fn quantizing_keeps_order(attenuator: Attenuator, weaker: F64, stronger: F64) {
+  claim if weaker <= stronger { attenuator.code(weaker) <= attenuator.code(stronger) }
+
+  search_keeps_order(attenuator, weaker, stronger, 0, attenuator.max_code)
+}
+
+proof fn search_keeps_order(
+  attenuator: Attenuator,
+  weaker: F64,
+  stronger: F64,
+  low: Int,
+  high: Int,
+) {
+  require 0 <= low <= high <= attenuator.max_code
+  claim if weaker <= stronger {
+    attenuator.search(weaker, low, high) <= attenuator.search(stronger, low, high)
+  }
+
+  decreases high - low
+
+  if low < high {
+    middle = (low + high + 1) / 2
+    search_keeps_order(attenuator, weaker, stronger, middle, high)
+    search_keeps_order(attenuator, weaker, stronger, low, middle - 1)
+  }
+}
+
+// Each code advances the phase by another 1/`code_count` of a turn.
+pub data PhaseShifter { code_count: CodeCount }
+
+// Returns the phase that a code gives, in turns.
+pub fn PhaseShifter.turns(self, code: Int) -> F64 { F64(code) / F64(@code_count) }
+
+// Returns the whole number of steps that's nearest to a phase, before it's wrapped.
+pub fn PhaseShifter.steps(self, turns: F64) -> Int {
+  require turns.abs() <= 1e6
+
+  // Rounding off the noise first gives mirrored elements the same code when they're on a tie.
+  nearest = (turns * F64(@code_count)).round_to(6).round_half_ceiling()
+  nearest.to_int() else panic("a million turns of 2^32 steps fit in an Int")
+}
+
+// Returns the code that gives the same phase as this many steps.
+pub fn PhaseShifter.wrap(self, steps: Int) -> Int {
+  claim 0 <= result < @code_count
+  claim (steps - result) % @code_count == 0
+
+  steps.floor_mod(@code_count)
+}

@@ -1,0 +1,40 @@
+const linear = Attenuator { max_code: 63 }
+const half_db = Attenuator { max_code: 63, step_db: 0.5 }
+
+fn from_db(db: F64) -> F64 { F64(10.0).pow(db / 20.0) }
+
+test "a linear attenuator rounds to the nearest code" {
+  expect [0.0, 0.007, 0.008, 0.25, 0.5, 1.0].map(a => linear.code(a)) == [0, 0, 1, 16, 32, 63]
+}
+
+test "a stepped attenuator rounds to the nearest step, and is off below its range" {
+  levels = [0.0, -0.24, -0.26, -6.0, -31.0, -31.24, -31.26]
+  expect levels.map(db => half_db.code(from_db(db))) == [63, 63, 62, 51, 1, 1, 0]
+  expect half_db.amplitude(51).is_near(from_db(-6.0), 1e-12)
+  expect half_db.amplitude(0) == 0.0
+}
+
+test "each code's own amplitude gives that code" {
+  attenuator = each(linear, half_db, Attenuator { max_code: 1 })
+  for code in 0..=attenuator.max_code { expect attenuator.code(attenuator.amplitude(code)) == code }
+}
+
+test "full amplitude gets the top code, and silence gets zero" (attenuator: Attenuator) {
+  expect attenuator.code(1.0) == attenuator.max_code
+  expect attenuator.code(0.0) == 0
+}
+
+test "a phase rounds to the nearest step, and wraps in both directions" {
+  shifter = PhaseShifter { code_count: 8 }
+  phases = [0.0, 0.06, 0.07, 0.95, 1.0, -0.125, -2.25, 7.5]
+  expect phases.map(turns => shifter.wrap(shifter.steps(turns))) == [0, 0, 1, 0, 0, 7, 6, 4]
+}
+
+test "noise doesn't decide a tie between two phase codes" {
+  shifter = PhaseShifter { code_count: 8 }
+  expect shifter.steps(0.0625 + each(-1e-14, 0.0, 1e-14)) == 1
+}
+
+test "the most turns and the finest steps fit" {
+  expect PhaseShifter { code_count: 4_294_967_296 }.steps(-1e6) == -4_294_967_296_000_000
+}
