@@ -6,7 +6,9 @@ import extra/space
 
 pub type Vector = vectors.Vec3<F64>
 
-pub type Meters = F64 where it > 0.0 and it.is_finite(), "has to be above 0"
+// No sum or product of a few such lengths can overflow or underflow.
+pub type Meters = F64 where 1e-9 <= it <= 1e9, "has to be from 1e-9 to 1e9"
+
 pub type Count = Int where it >= 1, "has to be at least 1"
 pub type Arc = F64 where 0.0 < it <= 360.0, "has to be above 0 and at most 360"
 pub type HalfAngle = F64 where 0.0 <= it <= 90.0, "has to be from 0 to 90"

@@ -1,0 +1,100 @@
+// Works out each element's exact amplitude and phase, before they're quantized.
+import vectors { vec3 }
+import extra/space
+import ./design { Design }
+import ./surface { Direction, Element, Vector }
+
+// Equalizing boosts an element by at most 20 dB, so that one that's nearly blind toward the beam
+// doesn't push all the others to the bottom of the attenuator's range.
+const max_boost = 10.0
+
+pub data Excitation {
+  element: Element,
+  off_axis: F64,   // the angle from its boresight to the beam, in degrees
+  amplitude: F64,  // from 0 to 1, relative to the strongest element
+  turns: F64,      // its phase advance relative to the origin, which isn't wrapped
+}
+
+// Regular grids are full of ties, such as two mirrored elements that are exactly at the cutoff. The
+// calls of `round_to` in this module take off the noise that would settle them differently.
+fn local_beam(element: Element, beam: Direction) -> Vector {
+  element.to_local(beam.frame().z).map(part => part.round_to(13))
+}
+
+// Returns the angle from the element's boresight to the beam, in degrees.
+pub fn off_axis(element: Element, beam: Direction) -> F64 {
+  space.angle_between(local_beam(element, beam), vec3(0.0, 0.0, 1.0)).to_degrees().round_to(9)
+}
+
+pub fn is_beyond_horizon(design: Design, element: Element) -> Bool {
+  off_axis(element, design.beam) > design.cutoff
+}
+
+// Returns an excitation for each element, row by row.
+pub fn excite(design: Design) -> List<Excitation> {
+  elements = surface.place(design.surface, design.grid)
+  in_view = elements.filter(element => not is_beyond_horizon(design, element))
+  aperture = Aperture.of(in_view, design.beam)
+  strongest = in_view.map(element => strength(design, aperture, element)).max() else 0.0
+
+  elements.map(element => {
+    is_off = is_beyond_horizon(design, element) or strongest <= 0.0
+    Excitation {
+      element,
+      off_axis: off_axis(element, design.beam),
+      amplitude: if is_off {
+        0.0
+      } else {
+        (strength(design, aperture, element) / strongest).round_to(12)
+      },
+      turns: -element.position.dot(design.beam.frame().z) / design.wavelength(),
+    }
+  })
+}
+
+// Returns an element's amplitude, on no particular scale.
+fn strength(design: Design, aperture: Aperture, element: Element) -> F64 {
+  (across, up) = aperture.locate(element)
+  tapered = design.taper.at(across) * design.taper.at(up)
+  local = local_beam(element, design.beam)
+  gain = design.pattern.gain(local)
+  match design.weighting {
+    :taper_only => tapered
+    :matched => tapered * gain
+    :equalize if local.z <= 0.0 or gain <= 0.0 => 0.0
+    :equalize => {
+      // An element's share of the surface is in proportion to the radius of its row.
+      tapered * design.surface.radius_at(element.slant) * min(local.z / gain, max_boost)
+    }
+  }
+}
+
+// The box around some elements as seen from the beam, in the beam's frame. It holds each one's
+// whole share of the surface, so that a taper that ends at 0 doesn't waste the outermost elements.
+type Aperture { to_beam: space.Mat3<F64>, bounds: space.Bounds<F64> }
+
+fn Aperture.of(elements: [Element], beam: Direction) -> Aperture {
+  to_beam = beam.frame().transpose()
+  var bounds = space.Bounds.empty<F64>()
+  for element in elements {
+    center = to_beam.apply(element.position)
+    axes = to_beam.times(element.frame)
+    reach = (axes.x.abs() * element.width + axes.y.abs() * element.height) / 2.0
+    bounds = bounds.expand_to_point(center - reach).expand_to_point(center + reach)
+  }
+
+  Aperture { to_beam, bounds }
+}
+
+// Returns how far across and how far up the aperture an element is, each from -1 to 1.
+fn Aperture.locate(self, element: Element) -> (F64, F64) {
+  offset = @to_beam.apply(element.position) - @bounds.center()
+  half = @bounds.size() / 2.0
+
+  // Seen exactly edge-on, an aperture has no width, and what's left of it is rounding error.
+  noise = 1e-12 * (half.length() + @bounds.center().length())
+  (
+    if half.x > noise { offset.x / half.x } else { 0.0 },
+    if half.y > noise { offset.y / half.y } else { 0.0 },
+  )
+}

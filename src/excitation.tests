@@ -1,0 +1,82 @@
+import ./samples { Sketch, ring }
+import ./surface { Grid, Surface }
+
+fn amplitudes(design: Design) -> List<F64> {
+  excite(design).map(excited => excited.amplitude.round_to(4))
+}
+
+test "an element that's exactly at the cutoff stays on, on both sides" {
+  expect amplitudes(ring) == [0.0, 0.0, 0.0, 0.0, 1.0, 1.0, 1.0, 1.0, 1.0, 0.0, 0.0, 0.0]
+  expect amplitudes(Design { ..ring, cutoff: 59.999999 })[4..9] == [0.0, 1.0, 1.0, 1.0, 0.0]
+}
+
+test "each weighting uses the element's gain in its own way" {
+  narrow = Design { ..ring, pattern: :cosine(2.0, 0.5) }
+  expect amplitudes(Design { ..narrow, weighting: :taper_only })[6..9] == [1.0, 1.0, 1.0]
+  expect amplitudes(Design { ..narrow, weighting: :matched })[6..9] == [1.0, 0.75, 0.25]
+  expect amplitudes(Design { ..narrow, weighting: :equalize })[6..9] == [0.5, 0.5774, 1.0]
+}
+
+test "equalizing boosts a nearly blind element by only 20 dB" {
+  expect amplitudes(Design { ..ring, pattern: :cosine(40.0, 40.0) })[6..9] == [0.1, 1.0, 1.0]
+}
+
+test "equalizing turns down a cone's crowded upper rows" {
+  cone = Design {
+    ..ring,
+    surface: Surface { radius: 1.0, half_angle: 30.0 },
+    grid: Grid { rows: 3, columns: 1, row_spacing: 0.5 },
+  }
+
+  expect amplitudes(cone) == [1.0, 0.75, 0.5]
+}
+
+test "the taper spans the elements in view, and half a spacing beyond them" {
+  column = Design { ..ring, grid: Grid { rows: 3, columns: 1, row_spacing: 0.5 }, taper: :cosine }
+  expect amplitudes(column) == [0.5, 1.0, 0.5]
+
+  // The aperture reaches sin 60° + (pi / 12) cos 60° = 0.9969 m to each side.
+  expect amplitudes(Design { ..ring, taper: :cosine })[4..9]
+    == [0.2048, 0.7054, 1.0, 0.7054, 0.2048]
+}
+
+test "a beam that only grazes the elements switches none on" {
+  beam = Direction { azimuth: 10.0, elevation: 90.0 }
+  grazing = Design { ..ring, beam, cutoff: 90.0, weighting: each(:equalize, :matched) }
+  expect amplitudes(grazing) == List.filled(12, 0.0)
+}
+
+test "an aperture that's edge-on is tapered along its length" {
+  edge_on = Design {
+    ..ring,
+    grid: Grid { rows: 3, columns: 1, row_spacing: 0.5 },
+    beam: Direction { azimuth: 90.0, elevation: 0.0 },
+    cutoff: 90.0,
+    taper: :cosine,
+    weighting: :taper_only,
+  }
+
+  expect amplitudes(edge_on) == [0.5, 1.0, 0.5]
+}
+
+test "angles and phases match spherical trigonometry" (sketch: Sketch) {
+  design = sketch.design()
+  lean = design.surface.half_angle.to_radians()
+  elevation = design.beam.elevation.to_radians()
+  for excited in excite(design) {
+    apart = (excited.element.azimuth - design.beam.azimuth).to_radians()
+    cosine = lean.cos() * elevation.cos() * apart.cos() + lean.sin() * elevation.sin()
+    expect excited.off_axis.to_radians().cos().is_near(cosine, 1e-9)
+
+    slant = 0.01 * F64(excited.element.row)
+    head_start = (0.1 - slant * lean.sin()) * elevation.cos() * apart.cos()
+      + slant * lean.cos() * elevation.sin()
+    expect excited.turns.is_near(-head_start / 0.0299792458, 1e-9)
+  }
+}
+
+test "amplitudes run from 0 to 1, and the strongest is 1" (sketch: Sketch) {
+  all = excite(sketch.design()).map(excited => excited.amplitude)
+  expect all.all(amplitude => 0.0 <= amplitude <= 1.0)
+  expect all.has(1.0) or all.all(amplitude => amplitude == 0.0)
+}

@@ -1,0 +1,67 @@
+// Designs that several modules' tests share.
+import ./design { Design, Weighting }
+import ./hardware { Attenuator, PhaseShifter }
+import ./pattern { ElementPattern }
+import ./surface { Direction, Grid, Surface }
+import ./taper { Taper }
+
+// One ring of 12 elements, at -165, -135 … 165 degrees. The wavelength is 1 m.
+pub const ring = Design {
+  surface: Surface { radius: 1.0 },
+  grid: Grid { rows: 1, columns: 12, row_spacing: 0.5 },
+  frequency: 0.299792458,
+  pattern: :cosine(1.0, 1.0),
+  taper: :uniform,
+  weighting: :equalize,
+  beam: Direction { azimuth: 15.0, elevation: 0.0 },
+  cutoff: 60.0,
+  attenuator: Attenuator { max_code: 63 },
+  shifter: PhaseShifter { code_count: 64 },
+}
+
+pub type Few = Int where 1 <= it <= 9
+pub type Fifteens = Int where 0 <= it <= 6
+
+// A small design for a test to generate. Its angles are multiples of 15 degrees, so it's full of
+// ties, until it's skewed.
+pub data Sketch {
+  rows: Few,
+  columns: Few,
+  is_staggered: Bool,
+  is_full_ring: Bool,
+  half_angle: Fifteens,
+  azimuth: u8,
+  elevation: Fifteens,
+  looks_down: Bool,
+  skew: Fifteens,
+  cutoff: Few,
+  pattern: ElementPattern,
+  taper: Taper,
+  weighting: Weighting,
+  attenuator: Attenuator,
+  shifter: PhaseShifter,
+}
+
+pub fn Sketch.design(self) -> Design {
+  Design {
+    surface: Surface { radius: 0.1, half_angle: 15.0 * F64(@half_angle) },
+    grid: Grid {
+      rows: @rows,
+      columns: @columns,
+      row_spacing: 0.01,
+      arc: if @is_full_ring { 360.0 } else { 120.0 },
+      is_staggered: @is_staggered,
+    },
+    frequency: 10.0,
+    pattern: @pattern,
+    taper: @taper,
+    weighting: @weighting,
+    beam: Direction {
+      azimuth: 15.0 * F64(Int(@azimuth) % 24) - 1.7 * F64(@skew),
+      elevation: F64(@elevation) * if @looks_down { -15.0 } else { 15.0 },
+    },
+    cutoff: 15.0 * F64(12 - @cutoff),
+    attenuator: @attenuator,
+    shifter: @shifter,
+  }
+}
