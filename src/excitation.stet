@@ -26,12 +26,19 @@ pub fn off_axis(element: Element, beam: Direction) -> F64 {
   space.angle_between(local_beam(element, beam), vec3(0.0, 0.0, 1.0)).to_degrees().round_to(9)
 }
 
-pub fn is_beyond_horizon(design: Design, element: Element) -> Bool {
+fn is_beyond_horizon(design: Design, element: Element) -> Bool {
   off_axis(element, design.beam) > design.cutoff
 }
 
 // Returns an excitation for each element, row by row.
 pub fn excite(design: Design) -> List<Excitation> {
+  claim result.size == design.grid.rows * design.grid.columns
+  claim every excited in result {
+    if off_axis(excited.element, design.beam) > design.cutoff {
+      excited.amplitude == 0.0 and excited.off_axis > design.cutoff
+    }
+  }
+
   elements = surface.place(design.surface, design.grid)
   in_view = elements.filter(element => not is_beyond_horizon(design, element))
   aperture = Aperture.of(in_view, design.beam)

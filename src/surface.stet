@@ -74,6 +74,8 @@ pub fn Element.to_local(self, direction: Vector) -> Vector { @frame.transpose().
 
 // Returns the elements row by row, from the bottom.
 pub fn place(surface: Surface, grid: Grid) -> List<Element> {
+  claim result.size == grid.rows * grid.columns
+
   var elements = List<Element>()
   for row in 0..grid.rows {
     for column in 0..grid.columns { elements.push(element_at(surface, grid, row, column)) }

@@ -1,0 +1,82 @@
+// The weight table: one attenuator code and one phase code for each element.
+import ./design { Design }
+import ./excitation { Excitation }
+import ./hardware
+
+pub data Weight { exact: Excitation, attenuator_code: Int, phase_code: Int }
+
+// `too_weak` is for an element within the horizon whose amplitude rounds to code 0.
+pub type Status = active | beyond_horizon | too_weak
+
+pub fn Weight.status(self, design: Design) -> Status {
+  claim (result == :active) == (@attenuator_code != 0)
+
+  if @attenuator_code != 0 {
+    :active
+  } else if @exact.off_axis > design.cutoff {
+    :beyond_horizon
+  } else {
+    :too_weak
+  }
+}
+
+// Only `compute` makes one, so these claims hold for every table that's printed or drawn.
+pub type WeightTable { pub readonly design: Design, pub readonly weights: List<Weight> }
+  claim @weights.size == @design.grid.rows * @design.grid.columns
+
+  // An element beyond the horizon is off, and is counted as such.
+  claim every weight in @weights {
+    if excitation.off_axis(weight.exact.element, @design.beam) > @design.cutoff {
+      weight.attenuator_code == 0 and weight.status(@design) == :beyond_horizon
+    }
+  }
+
+  // The hardware is never given a code that it doesn't have.
+  claim every weight in @weights { 0 <= weight.attenuator_code <= @design.attenuator.max_code }
+  claim every weight in @weights { 0 <= weight.phase_code < @design.shifter.code_count }
+
+  // Quantizing never swaps two amplitudes.
+  claim every a in @weights {
+    every b in @weights {
+      if a.exact.amplitude <= b.exact.amplitude { a.attenuator_code <= b.attenuator_code }
+    }
+  }
+
+pub fn compute(design: Design) -> WeightTable {
+  require design.problem() is none
+  claim identical(result.design, design)
+
+  weights = excitation.excite(design).map(exact => Weight {
+    exact,
+    attenuator_code: design.attenuator.code(exact.amplitude),
+    phase_code: design.shifter.wrap(design.shifter.steps(exact.turns)),
+  })
+
+  prove every a in weights {
+    every b in weights {
+      if a.exact.amplitude <= b.exact.amplitude { a.attenuator_code <= b.attenuator_code }
+    }
+  } by {
+    hardware.quantizing_keeps_order(design.attenuator, a.exact.amplitude, b.exact.amplitude)
+  }
+
+  WeightTable { design, weights }
+}
+
+pub data Counts { active: Int, beyond_horizon: Int, too_weak: Int }
+
+pub fn WeightTable.counts(self) -> Counts {
+  claim result.active == @weights.count(weight => weight.attenuator_code != 0)
+  claim result.active + result.beyond_horizon + result.too_weak == @weights.size
+
+  var counts = Counts { active: 0, beyond_horizon: 0, too_weak: 0 }
+  for weight in @weights {
+    match weight.status(@design) {
+      :active => counts.active += 1
+      :beyond_horizon => counts.beyond_horizon += 1
+      :too_weak => counts.too_weak += 1
+    }
+  }
+
+  counts
+}

@@ -1,0 +1,46 @@
+import ./hardware { Attenuator }
+import ./samples { Sketch, ring }
+
+test "a ring's codes, worked out by hand" {
+  weights = compute(Design { ..ring, weighting: :matched }).weights[3..10]
+  expect weights.map(weight => weight.attenuator_code) == [0, 32, 55, 63, 55, 32, 0]
+
+  // The elements are 0, 0.5, 0.866 and 1 wavelength ahead of the axis.
+  expect weights.map(weight => weight.phase_code) == [0, 32, 9, 0, 9, 32, 0]
+}
+
+test "an element that rounds to code 0 is counted as inactive" {
+  coarse = Design { ..ring, taper: :hann, attenuator: Attenuator { max_code: 3 } }
+  expect compute(coarse).counts() == Counts { active: 3, beyond_horizon: 7, too_weak: 2 }
+}
+
+test "toward the beam, every signal arrives within half a code of in step" (sketch: Sketch) {
+  design = sketch.design()
+  (azimuth, elevation) = (design.beam.azimuth.to_radians(), design.beam.elevation.to_radians())
+  count = F64(design.shifter.code_count)
+  for weight in compute(design).weights {
+    at = weight.exact.element.position
+    lead = (at.x * azimuth.cos() + at.y * azimuth.sin()) * elevation.cos() + at.z * elevation.sin()
+    turns = lead / 0.0299792458 + F64(weight.phase_code) / count
+    expect (turns - turns.round()).abs() <= 0.500001 / count + 1e-13
+  }
+}
+
+test "no active element faces further from the beam than the cutoff" (sketch: Sketch) {
+  design = sketch.design()
+  lean = design.surface.half_angle.to_radians()
+  elevation = design.beam.elevation.to_radians()
+  for weight in compute(design).weights {
+    apart = (weight.exact.element.azimuth - design.beam.azimuth).to_radians()
+    cosine = lean.cos() * elevation.cos() * apart.cos() + lean.sin() * elevation.sin()
+    is_beyond = cosine < design.cutoff.to_radians().cos() - 1e-12
+    expect is_beyond == (weight.status(design) == :beyond_horizon)
+    if is_beyond { expect weight.attenuator_code == 0 }
+  }
+}
+
+test "a symmetric array that's steered straight ahead gets symmetric codes" (sketch: Sketch) {
+  design = Sketch { ..sketch, azimuth: 0, skew: 0, is_staggered: false }.design()
+  codes = compute(design).weights.map(weight => (weight.attenuator_code, weight.phase_code))
+  for row in codes.chunks(design.grid.columns) { expect row == row.reversed() }
+}
