@@ -1,0 +1,46 @@
+// The results as text: the weight table as CSV, and a summary for a person.
+import ./weights { Weight, WeightTable }
+
+// Like `to_fixed`, but a tiny negative number prints as 0.00 and not as -0.00.
+pub fn fixed(number: F64, places: Int) -> Text { (number.round_to(places) + 0.0).to_fixed(places) }
+
+// Returns the exact phase in degrees, from 0 up to 360.
+fn phase_degrees(weight: Weight) -> F64 {
+  (weight.exact.turns * 360.0).round_to(3).floor_mod(360.0)
+}
+
+pub fn table_csv(table: WeightTable) -> Text {
+  var csv =
+    "row,column,attenuator_code,phase_code,status,amplitude,phase_deg,off_axis_deg,x_m,y_m,z_m\n"
+  for weight in table.weights {
+    exact = weight.exact
+    element = exact.element
+    cells: List<Text> = [
+      "{element.row}",
+      "{element.column}",
+      "{weight.attenuator_code}",
+      "{weight.phase_code}",
+      weight.status(table.design).name,
+      fixed(exact.amplitude, 6),
+      fixed(phase_degrees(weight), 3),
+      fixed(exact.off_axis, 3),
+      fixed(element.position.x, 6),
+      fixed(element.position.y, 6),
+      fixed(element.position.z, 6),
+    ]
+    csv.add("{cells.join(",")}\n")
+  }
+
+  csv
+}
+
+pub fn summary(table: WeightTable) -> Text {
+  counts = table.counts()
+  inactive = counts.beyond_horizon + counts.too_weak
+  """
+    elements: {table.weights.size}
+    active: {counts.active}
+    inactive: {inactive} ({counts.beyond_horizon} beyond the horizon, {counts.too_weak} too weak)
+
+    """
+}
