@@ -1,0 +1,91 @@
+// The pattern that the whole array radiates, along two great circles through the beam.
+import math { tau }
+import parallel
+import extra/space
+import ./design { Design }
+import ./surface { Element, Vector }
+import ./weights { WeightTable }
+
+// With this many, a sample is never more than 0.05 dB below its lobe's peak.
+const samples_per_lobe = 16.0
+const min_samples = 3600
+
+data Complex { re: F64, im: F64 }
+Complex is vector
+
+fn Complex.polar(magnitude: F64, turns: F64) -> Complex {
+  unit = space.direction(tau * turns)
+  Complex { re: unit.x, im: unit.y } * magnitude
+}
+
+fn Complex.times(self, other: Complex) -> Complex {
+  Complex { re: @re * other.re - @im * other.im, im: @re * other.im + @im * other.re }
+}
+
+fn Complex.magnitude(self) -> F64 { @re.hypot(@im) }
+
+// An element that radiates, with its weight as the codes give it and as it was before quantizing.
+data Source { element: Element, coded: Complex, exact: Complex }
+
+fn sources(table: WeightTable) -> List<Source> {
+  design = table.design
+  table.weights.filter(weight => weight.exact.amplitude > 0.0).map(weight => Source {
+    element: weight.exact.element,
+    coded: Complex.polar(
+      design.attenuator.amplitude(weight.attenuator_code),
+      design.shifter.turns(weight.phase_code),
+    ),
+    exact: Complex.polar(weight.exact.amplitude, weight.exact.turns),
+  })
+}
+
+// Returns the field's magnitude toward a unit vector, from the codes and from the exact weights.
+fn field(design: Design, radiating: [Source], toward: Vector) -> (F64, F64) {
+  turns_per_meter = toward / design.wavelength()
+  var coded = Complex { re: 0.0, im: 0.0 }, exact = Complex { re: 0.0, im: 0.0 }
+  for source in radiating {
+    gain = design.pattern.gain(source.element.to_local(toward))
+    if gain == 0.0 { continue }
+    arrival = Complex.polar(gain, source.element.position.dot(turns_per_meter))
+    coded += source.coded * arrival
+    exact += source.exact * arrival
+  }
+
+  (coded.magnitude(), exact.magnitude())
+}
+
+// The azimuth cut leaves the beam level, and the elevation cut leaves it toward +z.
+pub type Plane = azimuth | elevation
+
+// The field's magnitude at equal steps around a full circle. The beam is at the middle sample,
+// whose index is half the size. A lone element at full amplitude gives 1 at its boresight.
+pub data Cut { plane: Plane, coded: List<F64>, exact: List<F64> }
+
+// Returns how far a sample is from the beam, in degrees.
+pub fn sample_angle(index: Int, count: Int) -> F64 { 360.0 * F64(index - count / 2) / F64(count) }
+
+pub fn cut(table: WeightTable, plane: Plane) -> Cut {
+  design = table.design
+  radiating = sources(table)
+  frame = design.beam.frame()
+  sideways = match plane {
+    :azimuth => frame.x
+    :elevation => frame.y
+  }
+
+  count = sample_count(design, radiating)
+  fields = parallel.filled_by(count, index => {
+    turned = space.direction_from_degrees(sample_angle(index, count))
+    field(design, radiating, frame.z * turned.x + sideways * turned.y)
+  })
+
+  Cut { plane, coded: fields.map(pair => pair.0), exact: fields.map(pair => pair.1) }
+}
+
+// An aperture of n wavelengths has lobes that are at least 1/n radians wide.
+fn sample_count(design: Design, radiating: [Source]) -> Int {
+  bounds = space.Bounds.from_points(radiating.map(source => source.element.position))
+  lobes = tau * bounds.size().length() / design.wavelength()
+  needed = (lobes * samples_per_lobe).to_int() else panic("a design's size is limited")
+  max(needed.round_up(4), min_samples)
+}

@@ -1,0 +1,68 @@
+import math { pi }
+import ./hardware { Attenuator, PhaseShifter }
+import ./samples { Sketch, ring }
+import ./surface { Direction, Grid }
+
+test "a steered column has the textbook pattern of a line array" {
+  column = Design {
+    ..ring,
+    grid: Grid { rows: 8, columns: 1, row_spacing: 0.5 },
+    pattern: :isotropic,
+    beam: Direction { azimuth: 0.0, elevation: 30.0 },
+  }
+
+  pattern = cut(weights.compute(column), :elevation)
+  for index, level in pattern.coded {
+    half_step = pi / 2.0 * ((30.0 + sample_angle(index, 3600)).to_radians().sin() - 0.5)
+    expected = if half_step.abs() < 1e-9 { 8.0 } else { (8.0 * half_step).sin() / half_step.sin() }
+    expect level.is_near(expected.abs(), 1e-6)
+    expect pattern.exact[index].is_near(expected.abs(), 1e-6)
+  }
+}
+
+test "an element's pattern turns with it" {
+  // The two elements face -45 and 45 degrees, and only the second is within the horizon.
+  pair = Design {
+    ..ring,
+    grid: Grid { rows: 1, columns: 2, row_spacing: 0.5, arc: 180.0 },
+    pattern: :cosine(1.0, 2.0),
+    beam: Direction { azimuth: 45.0, elevation: 0.0 },
+  }
+
+  at_60_degrees = each(1200, 2400)
+  expect cut(weights.compute(pair), :azimuth).coded[at_60_degrees].is_near(0.5, 1e-9)
+  expect cut(weights.compute(pair), :elevation).coded[at_60_degrees].is_near(0.25, 1e-9)
+
+  off_center = weights.compute(Design { ..pair, beam: Direction { azimuth: 25.0, elevation: 0.0 } })
+  expect cut(off_center, :azimuth).coded[2000].is_near(1.0, 1e-9)
+}
+
+test "the coded pattern comes from the codes" {
+  crude = Design {
+    ..ring,
+    weighting: :matched,
+    attenuator: Attenuator { max_code: 1 },
+    shifter: PhaseShifter { code_count: 1 },
+  }
+
+  pattern = cut(weights.compute(crude), :azimuth)
+  expect pattern.exact[1800].is_near(3.0, 1e-9)
+
+  // All five are at full amplitude and phase 0. The outer two cancel the middle one.
+  expect pattern.coded[1800].is_near(F64(3.0).sqrt(), 1e-9)
+}
+
+test "exact weights add up fully toward the beam" (sketch: Sketch) {
+  design = Design { ..sketch.design(), pattern: :cardioid }
+  table = weights.compute(design)
+  expected = table.weights.sum(weight => {
+    weight.exact.amplitude * (1.0 + weight.exact.off_axis.to_radians().cos()) / 2.0
+  })
+
+  expect field(design, sources(table), design.beam.frame().z).1.is_near(expected, 1e-6)
+}
+
+test "a larger array gets more samples" {
+  tall = Design { ..ring, grid: Grid { rows: 2, columns: 1, row_spacing: 1000.0 } }
+  expect sample_count(tall, sources(weights.compute(tall))) == 100_532
+}
