@@ -3,6 +3,7 @@
 // Exits with 1 if the results can't be saved or printed, and with 2 for a mistake in the options.
 import cli
 import io
+import ./far_field { Plane }
 import ./options { Options }
 import ./report
 import ./weights
@@ -22,11 +23,12 @@ fn main() -> u8 {
   }
 
   table = weights.compute(design)
+  cuts = Plane.all.map(plane => far_field.cut(table, plane))
   save_all(given.out.path(), [("weights.csv", report.table_csv(table))]) catch e {
     return io.report(1, "conformal: {e}")
   }
 
-  io.write_stdout(report.summary(table)) catch e {
+  io.write_stdout(report.summary(table, cuts)) catch e {
     return io.report(1, "conformal: the summary was lost: {e}")
   }
 

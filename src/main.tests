@@ -62,6 +62,25 @@ test "each option reaches the design" with scenarios {
   })
 }
 
+test "the summary describes the beam, or says that there's none" with scenarios {
+  with_tool(() => {
+    expect run_command("{three} --cutoff 10 --element cos:1,2 --out out").stdout.lines()[3..] == [
+      "azimuth cut: beamwidth 90.00°, peak offset 0.00°, no sidelobes",
+      "elevation cut: beamwidth 65.53°, peak offset 0.00°, no sidelobes",
+    ]
+    expect run_command("{three} --azimuth 180 --out out") == CommandResult {
+      stdout: """
+        elements: 3
+        active: 0
+        inactive: 3 (3 beyond the horizon, 0 too weak)
+        azimuth cut: no beam
+        elevation cut: no beam
+
+        """,
+    }
+  })
+}
+
 table Mistake      | arguments: Str        | message: Str {
   flat             | "--radius 0"          | "--radius"
   no_rows          | "--rows 0"            | "has to be at least 1"

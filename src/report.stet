@@ -1,4 +1,6 @@
 // The results as text: the weight table as CSV, and a summary for a person.
+import ./far_field { Cut }
+import ./lobes
 import ./weights { Weight, WeightTable }
 
 // Like `to_fixed`, but a tiny negative number prints as 0.00 and not as -0.00.
@@ -34,13 +36,27 @@ pub fn table_csv(table: WeightTable) -> Text {
   csv
 }
 
-pub fn summary(table: WeightTable) -> Text {
+pub fn summary(table: WeightTable, cuts: [Cut]) -> Text {
   counts = table.counts()
   inactive = counts.beyond_horizon + counts.too_weak
-  """
+  var text = """
     elements: {table.weights.size}
     active: {counts.active}
     inactive: {inactive} ({counts.beyond_horizon} beyond the horizon, {counts.too_weak} too weak)
 
     """
+  for cut in cuts { text.add("{cut.plane.name} cut: {describe_lobes(cut)}\n") }
+  text
+}
+
+// Describes the pattern that the codes give.
+pub fn describe_lobes(cut: Cut) -> Text {
+  measured = lobes.measure(cut.coded) else return "no beam"
+  sidelobes = if measured.sidelobe_db is some(level) {
+    "highest sidelobe {fixed(level, 1)} dB"
+  } else {
+    "no sidelobes"
+  }
+
+  "beamwidth {fixed(measured.width, 2)}°, peak offset {fixed(measured.peak_offset, 2)}°, {sidelobes}"
 }

@@ -1,0 +1,71 @@
+// Measures the main lobe and the sidelobes of a pattern cut.
+import ./far_field { sample_angle }
+
+// A rise of less than this share of the pattern's peak is rounding error.
+const noise = 1e-9
+
+pub data Lobes {
+  peak_offset: F64,   // from the steering direction to the main lobe's peak, in degrees
+  width: F64,         // between the half-power points, in degrees
+  sidelobe_db: F64?,  // the highest lobe outside the main one, relative to it
+}
+
+pub fn decibels(field_ratio: F64) -> F64 { 20.0 * field_ratio.log10() }
+
+// The main lobe is the one that holds the steering direction, even if a grating lobe is higher.
+// Returns none if the pattern never falls to half of that lobe's power.
+pub fn measure(levels: [F64]) -> Lobes? {
+  circle = Circle { levels, tolerance: noise * (try levels.max()) }
+  top = circle.climb(levels.size / 2)
+  (left_half, left_null) = try circle.descend(top, -1)
+  (right_half, right_null) = try circle.descend(top, 1)
+
+  outside = (top + right_null + 1, top - left_null + levels.size)
+  var highest: F64? = none
+  for index in outside.0..outside.1 { highest = max(highest else 0.0, circle.at(index)) }
+
+  step = 360.0 / F64(levels.size)
+  Lobes {
+    peak_offset: sample_angle(top, levels.size) + circle.vertex(top) * step,
+    width: (left_half + right_half) * step,
+    sidelobe_db: highest.map(level => decibels(level / circle.at(top))),
+  }
+}
+
+// Samples whose last is followed by the first.
+type Circle { levels: [F64], tolerance: F64 }
+
+fn Circle.at(self, index: Int) -> F64 { @levels[index.floor_mod(@levels.size)] }
+
+fn Circle.rises(self, from: Int, step: Int) -> Bool { @at(from + step) > @at(from) + @tolerance }
+
+// Returns the index of the top of the lobe that holds `start`.
+fn Circle.climb(self, start: Int) -> Int {
+  step = if @at(start + 1) >= @at(start - 1) { 1 } else { -1 }
+  var index = start
+  while @rises(index, step) { index += step }
+  index
+}
+
+// Returns how far the true peak is from the sample at `top`, by fitting a parabola.
+fn Circle.vertex(self, top: Int) -> F64 {
+  (before, after) = (@at(top - 1), @at(top + 1))
+  bend = 2.0 * @at(top) - before - after
+  if bend > @tolerance { (after - before) / (2.0 * bend) } else { 0.0 }
+}
+
+// Walks down one side of a lobe, and returns how many samples away its half-power point is, and the
+// first minimum after that. Returns none if there's no half-power point.
+fn Circle.descend(self, top: Int, step: Int) -> (F64, Int)? {
+  half_power = @at(top) / F64(2.0).sqrt()
+  var distance = 1
+  while @at(top + step * distance) >= half_power {
+    if distance == @levels.size { return none }
+    distance += 1
+  }
+
+  (above, below) = (@at(top + step * (distance - 1)), @at(top + step * distance))
+  crossing = F64(distance - 1) + (above - half_power) / (above - below)
+  while distance < @levels.size and not @rises(top + step * distance, step) { distance += 1 }
+  (crossing, distance)
+}

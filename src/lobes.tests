@@ -1,0 +1,56 @@
+import ./design { Design }
+import ./far_field { Plane }
+import ./hardware { Attenuator, PhaseShifter }
+import ./samples { ring }
+import ./surface { Direction, Grid, Surface }
+import ./weights
+
+fn measured(shape: fn(F64) -> F64) -> Lobes? {
+  measure(List.filled_by(3600, index => shape(sample_angle(index, 3600))))
+}
+
+fn bump(angle: F64, center: F64) -> F64 { (-(angle - center).powi(2) / 50.0).exp() }
+
+test "a sinc's peak, width and sidelobe, even between samples" {
+  lobes =
+    measured(angle => ((angle - 1.234).sin() / (angle - 1.234)).abs()) else panic("it has one")
+  expect lobes.peak_offset.is_near(1.234, 0.001)
+  expect lobes.width.is_near(2.783, 0.003)
+  expect lobes.sidelobe_db is some(level) and level.is_near(-13.26, 0.02)
+}
+
+test "a grating lobe that's higher than the beam is reported above 0 dB" {
+  behind = each(-180.0, -60.0, 179.9)
+  lobes = measured(angle => bump(angle, -2.0) + 2.0 * bump(angle, behind)) else panic("it has one")
+  expect lobes.peak_offset.is_near(-2.0, 0.001)
+  expect lobes.sidelobe_db is some(level) and level.is_near(6.02, 0.01)
+}
+
+test "a lone lobe has no sidelobes" {
+  lobes = measured(angle => max(angle.to_radians().cos(), 0.0)) else panic("it has one")
+  expect lobes.width.is_near(90.0, 0.001)
+  expect lobes.sidelobe_db is none
+}
+
+test "a flat or silent pattern has no main lobe" {
+  expect measured(angle => 1.0 + 1e-15 * angle.sin()) is none
+  expect measured(_ => 0.0) is none
+}
+
+test "an equalized cylinder has the sidelobes of its taper, wherever it's steered" {
+  design = Design {
+    ..ring,
+    surface: Surface { radius: 5.0 },
+    grid: Grid { rows: 16, columns: 96, row_spacing: 0.5 },
+    pattern: :cosine(1.5, 1.5),
+    taper: :taylor(25.0),
+    beam: Direction { azimuth: each(0.0, 131.0), elevation: 0.0 },
+    attenuator: Attenuator { max_code: 1023 },
+    shifter: PhaseShifter { code_count: 1024 },
+  }
+
+  lobes =
+    measure(far_field.cut(weights.compute(design), each(Plane.all)).coded) else panic("no beam")
+  expect lobes.peak_offset.abs() < 0.01
+  expect lobes.sidelobe_db is some(level) and level.is_near(-25.0, 1.5)
+}
