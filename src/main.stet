@@ -3,6 +3,7 @@
 // Exits with 1 if the results can't be saved or printed, and with 2 for a mistake in the options.
 import cli
 import io
+import ./cut_picture
 import ./far_field { Plane }
 import ./options { Options }
 import ./report
@@ -24,9 +25,13 @@ fn main() -> u8 {
 
   table = weights.compute(design)
   cuts = Plane.all.map(plane => far_field.cut(table, plane))
-  save_all(given.out.path(), [("weights.csv", report.table_csv(table))]) catch e {
-    return io.report(1, "conformal: {e}")
-  }
+
+  // The table comes last, so that a new table is never left beside old pictures.
+  files: List<(Str, Text)> = [
+    ("cuts.svg", cut_picture.draw(design, cuts)),
+    ("weights.csv", report.table_csv(table)),
+  ]
+  save_all(given.out.path(), files) catch e { return io.report(1, "conformal: {e}") }
 
   io.write_stdout(report.summary(table, cuts)) catch e {
     return io.report(1, "conformal: the summary was lost: {e}")

@@ -1,4 +1,5 @@
 // The results as text: the weight table as CSV, and a summary for a person.
+import ./design { Design }
 import ./far_field { Cut }
 import ./lobes
 import ./weights { Weight, WeightTable }
@@ -59,4 +60,27 @@ pub fn describe_lobes(cut: Cut) -> Text {
   }
 
   "beamwidth {fixed(measured.width, 2)}°, peak offset {fixed(measured.peak_offset, 2)}°, {sidelobes}"
+}
+
+// Returns a line about the array, and a line about how it's steered.
+pub fn describe_design(design: Design) -> (Text, Text) {
+  (surface, grid, beam) = (design.surface, design.grid, design.beam)
+  shape = if surface.half_angle == 0.0 { "Cylinder" } else { "{surface.half_angle}° cone" }
+  scale = if design.attenuator.step_db is some(step) { "{step} dB apart" } else { "linear" }
+  array: List<Text> = [
+    "{shape} of radius {surface.radius} m",
+    "{grid.rows} × {grid.columns} elements over {grid.arc}°",
+    "row spacing {grid.row_spacing} m",
+    "{design.frequency} GHz",
+    "element {design.pattern}",
+  ]
+  steering: List<Text> = [
+    "Beam at azimuth {beam.azimuth}°, elevation {beam.elevation}°",
+    "cutoff {design.cutoff}°",
+    "taper {design.taper}",
+    "weighting {design.weighting.name.replace("_", "-")}",
+    "attenuator codes 0 to {design.attenuator.max_code}, {scale}",
+    "{design.shifter.code_count} phase codes",
+  ]
+  (array.join(" · "), steering.join(" · "))
 }
