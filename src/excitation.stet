@@ -1,6 +1,7 @@
 // Works out each element's exact amplitude and phase, before they're quantized.
 import vectors { vec3 }
 import extra/space
+import ./aperture { Aperture }
 import ./design { Design }
 import ./surface { Direction, Element, Vector }
 
@@ -74,34 +75,4 @@ fn strength(design: Design, aperture: Aperture, element: Element) -> F64 {
       tapered * design.surface.radius_at(element.slant) * min(local.z / gain, max_boost)
     }
   }
-}
-
-// The box around some elements as seen from the beam, in the beam's frame. It holds each one's
-// whole share of the surface, so that a taper that ends at 0 doesn't waste the outermost elements.
-type Aperture { to_beam: space.Mat3<F64>, bounds: space.Bounds<F64> }
-
-fn Aperture.of(elements: [Element], beam: Direction) -> Aperture {
-  to_beam = beam.frame().transpose()
-  var bounds = space.Bounds.empty<F64>()
-  for element in elements {
-    center = to_beam.apply(element.position)
-    axes = to_beam.times(element.frame)
-    reach = (axes.x.abs() * element.width + axes.y.abs() * element.height) / 2.0
-    bounds = bounds.expand_to_point(center - reach).expand_to_point(center + reach)
-  }
-
-  Aperture { to_beam, bounds }
-}
-
-// Returns how far across and how far up the aperture an element is, each from -1 to 1.
-fn Aperture.locate(self, element: Element) -> (F64, F64) {
-  offset = @to_beam.apply(element.position) - @bounds.center()
-  half = @bounds.size() / 2.0
-
-  // Seen exactly edge-on, an aperture has no width, and what's left of it is rounding error.
-  noise = 1e-12 * (half.length() + @bounds.center().length())
-  (
-    if half.x > noise { offset.x / half.x } else { 0.0 },
-    if half.y > noise { offset.y / half.y } else { 0.0 },
-  )
 }

@@ -12,6 +12,7 @@ fn measured(shape: fn(F64) -> F64) -> Lobes? {
 fn bump(angle: F64, center: F64) -> F64 { (-(angle - center).powi(2) / 50.0).exp() }
 
 test "a sinc's peak, width and sidelobe, even between samples" {
+  plane = each(Plane.all)
   lobes =
     measured(angle => ((angle - 1.234).sin() / (angle - 1.234)).abs()) else panic("it has one")
   expect lobes.peak_offset.is_near(1.234, 0.001)
@@ -44,13 +45,19 @@ test "an equalized cylinder has the sidelobes of its taper, wherever it's steere
     grid: Grid { rows: 16, columns: 96, row_spacing: 0.5 },
     pattern: :cosine(1.5, 1.5),
     taper: :taylor(25.0),
-    beam: Direction { azimuth: each(0.0, 131.0), elevation: 0.0 },
+    beam: Direction { azimuth: each(0.0, 131.0), elevation: each(0.0, -30.0) },
     attenuator: Attenuator { max_code: 1023 },
     shifter: PhaseShifter { code_count: 1024 },
   }
 
-  lobes =
-    measure(far_field.cut(weights.compute(design), each(Plane.all)).coded) else panic("no beam")
-  expect lobes.peak_offset.abs() < 0.01
+  plane = each(Plane.all)
+  lobes = measure(far_field.cut(weights.compute(design), plane).coded) else panic("no beam")
+  if plane == :elevation and design.beam.elevation != 0.0 {
+    // The slope of cos^1.5 pulls a beam that's 8.5 degrees wide about 0.4 degrees toward broadside.
+    expect lobes.peak_offset.is_near(0.4, 0.05)
+  } else {
+    expect lobes.peak_offset.abs() < 0.01
+  }
+
   expect lobes.sidelobe_db is some(level) and level.is_near(-25.0, 1.5)
 }
