@@ -5,6 +5,7 @@ import cli
 import io
 import ./cut_picture
 import ./far_field { Plane }
+import ./map_picture
 import ./options { Options }
 import ./report
 import ./weights
@@ -28,6 +29,7 @@ fn main() -> u8 {
 
   // The table comes last, so that a new table is never left beside old pictures.
   files: List<(Str, Text)> = [
+    ("map.svg", map_picture.draw(table)),
     ("cuts.svg", cut_picture.draw(design, cuts)),
     ("weights.csv", report.table_csv(table)),
   ]

@@ -1,0 +1,65 @@
+// The geometry of the element map, in which each element is drawn as its share of the surface.
+import vectors { vec2 }
+import extra/space
+import ./design { Design }
+import ./surface { Element, Surface }
+import ./svg { Area, Point }
+
+// A piece of the surface, between two azimuths and two distances up it.
+pub data Tile { from: F64, to: F64, bottom: F64, top: F64 }
+
+pub fn Tile.of(design: Design, element: Element) -> Tile {
+  half_width = design.grid.arc / F64(design.grid.columns) / 2.0
+  to_tip = design.surface.radius / design.surface.half_angle.to_radians().sin().abs()
+  Tile {
+    from: element.azimuth - half_width,
+    to: element.azimuth + half_width,
+    bottom: element.slant - element.height / 2.0,
+    top: min(element.slant + element.height / 2.0, to_tip),
+  }
+}
+
+// Returns the tile's corners, with more points along its curved edges. `project` takes an azimuth
+// and a distance up the surface.
+pub fn Tile.outline(self, project: fn(F64, F64) -> Point) -> List<Point> {
+  steps = 1 + (((@to - @from) / 8.0).to_int() else panic("a tile is at most a turn wide"))
+  azimuths = List.filled_by(steps + 1, i => @from + (@to - @from) * F64(i) / F64(steps))
+  azimuths.map(azimuth => project(azimuth, @bottom))
+    + azimuths.reversed().map(azimuth => project(azimuth, @top))
+}
+
+// Returns where a point lands when the surface is cut open at the back and laid flat, seen from
+// outside. A cone becomes part of a ring, and a cylinder is the limit of that.
+pub fn unroll(surface: Surface, azimuth: F64, slant: F64) -> Point {
+  around = azimuth.to_radians()
+  fanned = around * surface.half_angle.to_radians().sin()
+  sag = surface.radius * around * (fanned / 2.0).sin() * sinc(fanned / 2.0)
+  vec2(surface.radius_at(slant) * around * sinc(fanned), slant * fanned.cos() + sag)
+}
+
+fn sinc(x: F64) -> F64 {
+  if x == 0.0 { 1.0 } else { x.sin() / x }
+}
+
+// Maps meters, with y up, to pixels.
+pub data Fit { center: Point, pixel_center: Point, pixels_per_meter: F64 }
+
+// Centers the outlines in the area, as large as they go without being stretched.
+pub fn Fit.of(outlines: [List<Point>], area: Area) -> Fit {
+  var bounds = space.Bounds.empty<F64>()
+  for outline in outlines {
+    for point in outline { bounds = bounds.expand_to_point(vectors.Vec3.of(point, 0.0)) }
+  }
+
+  size = bounds.size()
+  Fit {
+    center: bounds.center().xy(),
+    pixel_center: vec2(area.left + area.width / 2.0, area.top + area.height / 2.0),
+    pixels_per_meter: 1.0 / max(size.x / area.width, size.y / area.height),
+  }
+}
+
+pub fn Fit.to_pixels(self, point: Point) -> Point {
+  offset = (point - @center) * @pixels_per_meter
+  @pixel_center + vec2(offset.x, -offset.y)
+}
