@@ -1,15 +1,19 @@
-// Draws the element map as SVG: the surface laid flat, colored by each kind of code.
+// Draws the element map as SVG: the surface in three dimensions and laid flat, colored by each kind
+// of code.
 import codec
 import colors
 import markup
 import math { tau }
+import vectors
 import ./design { Design }
+import ./surface { Direction, Vector }
 import ./svg { Area, Point, label, pixels }
 import ./tiles { Fit, Tile }
 import ./weights { Weight, WeightTable }
 
 const beyond_horizon_color = "#e3e6eb"
 const too_weak_color = "#9aa3b0"
+const inside_color = "#f3f4f7"
 
 table Layer  | title: Str {
   attenuator | "Attenuator codes"
@@ -60,11 +64,91 @@ pub fn draw(table: WeightTable) -> Text {
     top = 128.0 + 380.0 * F64(Int(layer))
     body.push(svg.heading(40.0, top, layer.title))
     body.push(color_bar(table.design, layer, 920.0, top - 11.0))
-    area = Area { left: 70.0, top: top + 30.0, width: 1060.0, height: 290.0 }
-    body.push(unrolled_view(table, layer, area))
+    area = Area { left: 40.0, top: top + 30.0, width: 310.0, height: 290.0 }
+    body.push(solid_view(table, layer, area))
+    body.push(unrolled_view(table, layer, Area { ..area, left: 430.0, width: 710.0 }))
   }
 
   svg.document("Element map", table.design, 880.0, body)
+}
+
+// The viewer is above the array and to one side of the beam, so that the beam's arrow shows. It's
+// the side that's nearer azimuth 0, where a partial arc has its elements.
+fn viewer_for(beam: Direction) -> Direction {
+  azimuth = beam.azimuth.floor_mod(360.0)
+  Direction {
+    azimuth: if azimuth < 180.0 { azimuth - 40.0 } else { azimuth - 320.0 },
+    elevation: 22.0,
+  }
+}
+
+fn solid_view(table: WeightTable, layer: Layer, area: Area) -> Html {
+  design = table.design
+  viewer = viewer_for(design.beam)
+  to_screen = viewer.frame().transpose()
+  reach = tiles.visible_reach(design.surface, viewer)
+
+  // The surface is convex, so its outside can hide its inside, but never the other way around.
+  var inside = List<Face>(), outside = List<Face>()
+  for index, weight in table.weights {
+    tile = Tile.of(design, weight.exact.element)
+    for part in tile.within(viewer.azimuth + 180.0, 180.0 - reach) {
+      inside.push(Face { index, tile: part, fill: inside_color })
+    }
+
+    for part in tile.within(viewer.azimuth, reach) {
+      outside.push(Face { index, tile: part, fill: layer.fill(design, weight) })
+    }
+  }
+
+  faces = inside + outside
+  var outlines = faces.map(face => {
+    face.tile.outline(
+      (azimuth, slant) => to_screen.apply(design.surface.point_at(azimuth, slant)).xy()
+    )
+  })
+
+  (tail, head) = beam_ends(table)
+  ends = [to_screen.apply(tail).xy(), to_screen.apply(head).xy()]
+  outlines.push(copy ends[..])
+  fit = Fit.of(outlines, area)
+  parts = List.filled_by(faces.size, i => {
+    polygon(table.weights[faces[i].index], fit, outlines[i], faces[i].fill)
+  })
+
+  "{tile_group(design, fit, parts)}{beam_arrow(fit.to_pixels(ends[0]), fit.to_pixels(ends[1]))}"
+}
+
+// The part of an element's tile that shows one side to the viewer. `index` is its row in the table.
+data Face { index: Int, tile: Tile, fill: Text }
+
+// The arrow starts at the middle of the active elements, or of all of them if none is active.
+fn beam_ends(table: WeightTable) -> (Vector, Vector) {
+  design = table.design
+  has_beam = table.counts().active > 0
+  var total = vectors.Vec3.zero<F64>(), count = 0
+  for weight in table.weights {
+    if has_beam and weight.attenuator_code == 0 { continue }
+    total += weight.exact.element.position
+    count += 1
+  }
+
+  tail = total / F64(count)
+  height = design.grid.length() + design.grid.row_spacing
+  width = design.surface.radius * min(design.grid.arc.to_radians(), 2.0)
+  (tail, tail + design.beam.frame().z * 0.6 * max(width, height))
+}
+
+fn beam_arrow(tail: Point, head: Point) -> Html {
+  along = (head - tail).normalize_or_zero()
+  neck = head - along * 13.0
+  caption = head + along * 20.0
+  barb = along.perpendicular() * 5.5
+  """
+    <polyline points="{svg.point_list([tail, neck])}" stroke="#1c2430" stroke-width="2.5" stroke-linecap="round"/>
+    <polygon points="{svg.point_list([head, neck + barb, neck - barb])}" fill="#1c2430"/>
+    {label(caption.x, caption.y + 4.0, "beam", :middle)}
+    """
 }
 
 fn unrolled_view(table: WeightTable, layer: Layer, area: Area) -> Html {

@@ -2,7 +2,7 @@
 import vectors { vec2 }
 import extra/space
 import ./design { Design }
-import ./surface { Element, Surface }
+import ./surface { Direction, Element, Surface }
 import ./svg { Area, Point }
 
 // A piece of the surface, between two azimuths and two distances up it.
@@ -17,6 +17,22 @@ pub fn Tile.of(design: Design, element: Element) -> Tile {
     bottom: element.slant - element.height / 2.0,
     top: min(element.slant + element.height / 2.0, to_tip),
   }
+}
+
+// Returns the parts of the tile that are within `reach` degrees of an azimuth.
+pub fn Tile.within(self, azimuth: F64, reach: F64) -> List<Tile> {
+  middle = (@from + @to) / 2.0
+  nearest = azimuth + 360.0 * ((middle - azimuth) / 360.0).round()
+  [nearest - 360.0, nearest, nearest + 360.0].filter_map(center => {
+    (from, to) = (max(@from, center - reach), min(@to, center + reach))
+    if from < to { Tile { ..self, from, to } } else { none }
+  })
+}
+
+// Returns how far to each side of a distant viewer's azimuth the surface faces that viewer.
+pub fn visible_reach(surface: Surface, viewer: Direction) -> F64 {
+  cosine = -surface.half_angle.to_radians().tan() * viewer.elevation.to_radians().tan()
+  if cosine <= -1.0 { 180.0 } else if cosine >= 1.0 { 0.0 } else { cosine.acos().to_degrees() }
 }
 
 // Returns the tile's corners, with more points along its curved edges. `project` takes an azimuth

@@ -27,3 +27,18 @@ test "a fit centers the drawing, with y up and no stretching" {
   expect fit.to_pixels(vec2(0.0, 0.0)) == vec2(10.0, 68.0)
   expect fit.to_pixels(vec2(4.0, 2.0)) == vec2(74.0, 36.0)
 }
+
+test "a tile is clipped to the side that faces the viewer, even across the seam" {
+  whole = Tile { from: -180.0, to: 180.0, bottom: 0.0, top: 1.0 }
+  expect whole.within(350.0, 90.0).map(part => (part.from, part.to)) == [(-100.0, 80.0)]
+  expect whole.within(170.0, 90.0).map(part => (part.from, part.to))
+    == [(-180.0, -100.0), (80.0, 180.0)]
+  expect whole.within(10.0, 0.0).is_empty()
+}
+
+test "the surface is edge-on to the viewer where its visible side ends" {
+  viewer = Direction { azimuth: 0.0, elevation: 22.0 }
+  cone = Surface { radius: 1.0, half_angle: each(0.0, 20.0, 60.0) }
+  expect cone.normal_at(visible_reach(cone, viewer)).frame().z.dot(viewer.frame().z).abs() < 1e-12
+  expect visible_reach(Surface { radius: 1.0, half_angle: 90.0 }, viewer) == 180.0
+}
