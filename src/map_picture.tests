@@ -18,3 +18,16 @@ test "every design gives a map with its active count and only real numbers" (ske
   expect picture.contains(">{active} of {sketch.rows * sketch.columns} active<")
   expect not picture.contains("NaN") and not picture.contains("Infinity")
 }
+
+test "an array that rounds to a single point can be drawn" {
+  speck = Design {
+    ..ring,
+    surface: surface.Surface { radius: 1e9 },
+    grid: surface.Grid { rows: 1, columns: 8, row_spacing: 1e-9, arc: 5e-324 },
+    frequency: 1e-8,
+    beam: Direction { azimuth: 0.0, elevation: 90.0 },
+  }
+
+  picture = draw(weights.compute(speck))
+  expect not picture.contains("NaN") and not picture.contains("Infinity")
+}

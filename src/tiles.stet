@@ -67,11 +67,11 @@ pub fn Fit.of(outlines: [List<Point>], area: Area) -> Fit {
     for point in outline { bounds = bounds.expand_to_point(vectors.Vec3.of(point, 0.0)) }
   }
 
-  size = bounds.size()
+  meters_per_pixel = max(bounds.size().x / area.width, bounds.size().y / area.height)
   Fit {
     center: bounds.center().xy(),
     pixel_center: vec2(area.left + area.width / 2.0, area.top + area.height / 2.0),
-    pixels_per_meter: 1.0 / max(size.x / area.width, size.y / area.height),
+    pixels_per_meter: vectors.reciprocal(meters_per_pixel) else 1.0,  // Any scale fits a point.
   }
 }
 
