@@ -46,6 +46,14 @@ pub fn compute(design: Design) -> WeightTable {
   require design.problem() is none
   claim identical(result.design, design)
 
+  // Each element's codes are its own, and wrapping only takes whole turns off its phase.
+  claim every weight in result.weights {
+    weight.attenuator_code == design.attenuator.code(weight.exact.amplitude)
+      and weight.exact.turns.abs() <= 1e6
+      and (design.shifter.steps(weight.exact.turns) - weight.phase_code) % design.shifter.code_count
+        == 0
+  }
+
   weights = excitation.excite(design).map(exact => Weight {
     exact,
     attenuator_code: design.attenuator.code(exact.amplitude),
@@ -67,6 +75,7 @@ pub data Counts { active: Int, beyond_horizon: Int, too_weak: Int }
 
 pub fn WeightTable.counts(self) -> Counts {
   claim result.active == @weights.count(weight => weight.attenuator_code != 0)
+  claim result.beyond_horizon == @weights.count(weight => weight.status(@design) == :beyond_horizon)
   claim result.active + result.beyond_horizon + result.too_weak == @weights.size
 
   var counts = Counts { active: 0, beyond_horizon: 0, too_weak: 0 }
