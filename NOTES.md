@@ -6,6 +6,8 @@
   attenuation upward needs its codes mapped.
 - **Which way do phase codes run?** A larger code is taken to advance the phase. A shifter that
   counts delay needs `(count - code) mod count`.
+- **Are formulas enough for the element pattern?** The spec doesn't say what form it takes. A
+  measured pattern can't be loaded from a file.
 
 ## Rules that must always hold
 1. An element that faces further from the beam than the horizon cutoff gets attenuator code zero,
@@ -17,3 +19,24 @@
 5. The reported number of active elements is the number of nonzero attenuator codes in the table.
 6. The beam points where I steered it: in that direction, every active element's signal arrives in
    step, to within half a phase code.
+
+## Other rules
+- An element that's exactly at the cutoff stays on. Its angle is first rounded to 1e-9 degrees, so
+  that mirrored elements are treated alike.
+- An element within the horizon whose amplitude rounds to code 0 is inactive too, as "too weak". With
+  `--attenuator-step`, that's one that's more than half a step below code 1.
+- The strongest element gets the maximum code. A tie between two codes goes to the higher one.
+- Phases are relative to the point on the axis at row 0. An inactive element still has its phase code.
+- The taper spans the elements within the horizon, and half a spacing beyond them. Its height is
+  taken strip by strip. A curved or hollow aperture won't always reach a Taylor taper's sidelobes.
+- `equalize` boosts an element by at most 20 dB, and switches off one that's 90 degrees or more from
+  the beam, whatever the cutoff.
+- If no element is active, the table of zeros is still saved, the cuts say "no beam" and the exit
+  code is 0. They also say that of a pattern that never falls to half power.
+- The main lobe is the one that holds the steering direction, so a higher grating lobe is reported
+  as a sidelobe above 0 dB. Beamwidths are between the half-power points.
+- A cone whose top row is at or past its tip is refused. Elements that overlap aren't.
+- So that the arithmetic holds, lengths are from 1e-9 to 1e9 m, codes fit in 32 bits, and the surface
+  is at most 100,000 wavelengths across. The number of elements is limited only by memory.
+- Each file is replaced whole, and weights.csv last. A run that fails can leave new pictures beside
+  the old table.
