@@ -57,11 +57,14 @@ fn strip_at(whole: Bounds, x: F64) -> Int {
 
 // Returns where a coordinate is on one axis of a box, from -1 to 1.
 fn position_in(box: Bounds, axis: vectors.Axis, coordinate: F64) -> F64 {
-  half = box.size().component(axis) / 2.0
+  size = box.size().component(axis)
 
   // Seen exactly edge-on, an aperture has no width, and what's left of it is rounding error.
-  if half <= 1e-12 * (box.size().length() + box.center().length()) { return 0.0 }
+  if size <= 2e-12 * (box.size().length() + box.center().length()) { return 0.0 }
 
-  // An element that's edge-on at the rim would otherwise round to just outside it.
-  ((coordinate - box.center().component(axis)) / half).round_to(12)
+  // This measures from the edges, since the center of a narrow box that's far from the origin is
+  // rounded by enough to put an element on the rim outside it, where a taper is negative.
+  (from_low, to_high) =
+    (coordinate - box.low.component(axis), box.high.component(axis) - coordinate)
+  ((from_low - to_high) / size).round_to(12)
 }

@@ -26,3 +26,10 @@ test "an edge-on element is exactly on the rim" {
   aperture = Aperture.of(elements, Direction { azimuth: 270.0, elevation: 0.0 })
   expect aperture.locate(elements[3]) == (1.0, 0.0)
 }
+
+test "a sliver of a cylinder that's seen from the side still holds its elements" {
+  grid = Grid { rows: 1, columns: each(3, 5), row_spacing: 0.5, arc: each(3.0, 1.0, 0.1, 0.001) }
+  elements = surface.place(Surface { radius: each(0.1, 0.3, 1.0) }, grid)
+  aperture = Aperture.of(elements, Direction { azimuth: 90.0, elevation: 0.0 })
+  expect aperture.locate(elements[grid.columns / 2]) == (-1.0, 0.0)
+}

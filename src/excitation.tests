@@ -59,6 +59,20 @@ test "an aperture that's edge-on is tapered along its length" {
   expect amplitudes(edge_on) == [0.5, 1.0, 0.5]
 }
 
+test "an element on the rim of a narrow aperture doesn't get a negative amplitude" {
+  sliver = Design {
+    ..ring,
+    surface: Surface { radius: 0.3 },
+    grid: Grid { rows: 1, columns: 3, row_spacing: 0.5, arc: each(2.0, 0.001) },
+    beam: Direction { azimuth: 90.0, elevation: 0.0 },
+    cutoff: 180.0,
+    taper: :cosine,
+    weighting: :taper_only,
+  }
+
+  expect excite(sliver).map(excited => excited.amplitude) == [1.0, 0.0, 1.0]
+}
+
 test "angles and phases match spherical trigonometry" (sketch: Sketch) {
   design = sketch.design()
   lean = design.surface.half_angle.to_radians()
