@@ -23,14 +23,26 @@ fn Attenuator.level(self, position: F64) -> F64 {
 
 // Whether an amplitude is nearer to this code, or to one above it, than to the code below.
 fn Attenuator.reaches(self, amplitude: F64, code: Int) -> Bool {
-  // The level can underflow to 0, and silence mustn't reach it even then.
-  amplitude > 0.0 and amplitude >= @level(F64(code) - 0.5)
+  // However the level rounds or underflows, full amplitude reaches it and silence doesn't.
+  amplitude >= 1.0 or (amplitude > 0.0 and amplitude >= @level(F64(code) - 0.5))
 }
 
 // Returns the nearest code on the attenuator's scale. A tie goes to the higher one.
 pub fn Attenuator.code(self, amplitude: F64) -> Int {
   claim 0 <= result <= @max_code
   claim if amplitude <= 0.0 { result == 0 }
+  claim if amplitude >= 1.0 { result == @max_code }
+
+  // On a linear scale, it's off by at most half a code, and the rounding of a float.
+  claim if @step_db is none and 0.0 <= amplitude <= 1.0 {
+    (F64(result) - amplitude * F64(@max_code)).abs() <= 0.5 + 1e-15 * F64(@max_code)
+  }
+
+  // On either scale, the amplitude is between the levels that are half a code to each side.
+  claim if 0.0 < amplitude < 1.0 {
+    (result == 0 or amplitude >= @level(F64(result) - 0.5))
+      and (result == @max_code or not amplitude >= @level(F64(result + 1) - 0.5))
+  }
 
   @search(amplitude, 0, @max_code)
 }

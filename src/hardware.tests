@@ -14,6 +14,19 @@ test "a stepped attenuator rounds to the nearest step, and is off below its rang
   expect half_db.amplitude(0) == 0.0
 }
 
+test "a tie between two codes goes to the higher one" {
+  expect [0.125, 0.375, 0.875].map(a => Attenuator { max_code: 4 }.code(a)) == [1, 2, 4]
+}
+
+// The claims on `code` take the stepped scale from `level`, so this checks it with a logarithm.
+test "a stepped code is within half a step in dB" (max_code: MaxCode, step: u8, loss: u16) {
+  (step_db, loss_db) = (F64(Int(step) + 1) / 20.0, F64(loss) / 300.0)
+  code = Attenuator { max_code, step_db }.code(from_db(-loss_db))
+  steps_too_low = F64(max_code - code) - loss_db / step_db
+  expect steps_too_low <= 0.500001
+  expect code == 0 or steps_too_low >= -0.500001
+}
+
 test "each code's own amplitude gives that code" {
   attenuator = each(linear, half_db, Attenuator { max_code: 1 })
   for code in 0..=attenuator.max_code { expect attenuator.code(attenuator.amplitude(code)) == code }
