@@ -31,6 +31,12 @@ fn is_beyond_horizon(design: Design, element: Element) -> Bool {
   off_axis(element, design.beam) > design.cutoff
 }
 
+// How many wavelengths nearer an element is than the origin to a distant point along the beam. Its
+// signal gets there that many turns early.
+pub spec fn head_start(design: Design, element: Element) -> F64 {
+  element.position.dot(design.beam.frame().z) / design.wavelength()
+}
+
 // Returns an excitation for each element, row by row.
 pub fn excite(design: Design) -> List<Excitation> {
   claim result.size == design.grid.rows * design.grid.columns
@@ -38,6 +44,10 @@ pub fn excite(design: Design) -> List<Excitation> {
     if off_axis(excited.element, design.beam) > design.cutoff {
       excited.amplitude == 0.0 and excited.off_axis > design.cutoff
     }
+  }
+
+  claim every excited in result {
+    identical(excited.turns, -head_start(design, excited.element))
   }
 
   elements = surface.place(design.surface, design.grid)
@@ -55,7 +65,7 @@ pub fn excite(design: Design) -> List<Excitation> {
       } else {
         (strength(design, aperture, element) / strongest).round_to(12)
       },
-      turns: -element.position.dot(design.beam.frame().z) / design.wavelength(),
+      turns: -(element.position.dot(design.beam.frame().z) / design.wavelength()),
     }
   })
 }

@@ -98,12 +98,39 @@ pub data PhaseShifter { code_count: CodeCount }
 // Returns the phase that a code gives, in turns.
 pub fn PhaseShifter.turns(self, code: Int) -> F64 { F64(code) / F64(@code_count) }
 
+// Whether this many steps are within half a step of a phase. The excess is a millionth of a step
+// for settling ties, and the rounding of a float.
+spec fn PhaseShifter.is_nearest(self, steps: Int, turns: F64) -> Bool {
+  wanted = turns * F64(@code_count)
+  (F64(steps) - wanted).abs() <= 0.500001 + 1e-15 * wanted.abs()
+}
+
+// Whether a code is within half a step of a phase, apart from whole turns.
+pub spec fn PhaseShifter.gives(self, code: Int, turns: F64) -> Bool {
+  any steps: Int {
+    @is_nearest(steps, turns) and (steps - code) % @code_count == 0
+  }
+}
+
+// Returns the nearest code to a phase. A tie goes to the later one.
+pub fn PhaseShifter.code(self, turns: F64) -> Int {
+  require turns.abs() <= 1e6
+  claim 0 <= result < @code_count
+  claim @gives(result, turns)
+
+  @wrap(@steps(turns))
+}
+
 // Returns the whole number of steps that's nearest to a phase, before it's wrapped.
 pub fn PhaseShifter.steps(self, turns: F64) -> Int {
   require turns.abs() <= 1e6
+  claim never panics
+  claim @is_nearest(result, turns)
 
   // Rounding off the noise first gives mirrored elements the same code when they're on a tie.
-  nearest = (turns * F64(@code_count)).round_to(6).round_half_ceiling()
+  // It's written out because the prover can't follow `round_to` or `round_half_ceiling`.
+  millionths = (turns * F64(@code_count) * 1e6).round()
+  nearest = (millionths / 1e6 + 0.5).floor()
   nearest.to_int() else panic("a million turns of 2^32 steps fit in an Int")
 }
 

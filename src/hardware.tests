@@ -40,12 +40,13 @@ test "full amplitude gets the top code, and silence gets zero" (attenuator: Atte
 test "a phase rounds to the nearest step, and wraps in both directions" {
   shifter = PhaseShifter { code_count: 8 }
   phases = [0.0, 0.06, 0.07, 0.95, 1.0, -0.125, -2.25, 7.5]
-  expect phases.map(turns => shifter.wrap(shifter.steps(turns))) == [0, 0, 1, 0, 0, 7, 6, 4]
+  expect phases.map(turns => shifter.code(turns)) == [0, 0, 1, 0, 0, 7, 6, 4]
 }
 
 test "noise doesn't decide a tie between two phase codes" {
   shifter = PhaseShifter { code_count: 8 }
-  expect shifter.steps(0.0625 + each(-1e-14, 0.0, 1e-14)) == 1
+  noise = each(-1e-14, 0.0, 1e-14)
+  expect [0.0625, -0.0625, -0.1875].map(turns => shifter.steps(turns + noise)) == [1, 0, -1]
 }
 
 test "the most turns and the finest steps fit" {

@@ -42,6 +42,11 @@ pub type WeightTable { pub readonly design: Design, pub readonly weights: List<W
     }
   }
 
+  // Toward the beam, every signal arrives in step: its phase code takes off its head start.
+  claim every weight in @weights {
+    @design.shifter.gives(weight.phase_code, -excitation.head_start(@design, weight.exact.element))
+  }
+
 pub fn compute(design: Design) -> WeightTable {
   require design.problem() is none
   claim identical(result.design, design)
@@ -57,7 +62,7 @@ pub fn compute(design: Design) -> WeightTable {
   weights = excitation.excite(design).map(exact => Weight {
     exact,
     attenuator_code: design.attenuator.code(exact.amplitude),
-    phase_code: design.shifter.wrap(design.shifter.steps(exact.turns)),
+    phase_code: design.shifter.code(exact.turns),
   })
 
   prove every a in weights {
