@@ -40,6 +40,10 @@ pub spec fn head_start(design: Design, element: Element) -> F64 {
 // Returns an excitation for each element, row by row.
 pub fn excite(design: Design) -> List<Excitation> {
   claim result.size == design.grid.rows * design.grid.columns
+  claim every index, excited in result {
+    surface.is_listed_at(design.surface, design.grid, index, excited.element)
+  }
+
   claim every excited in result {
     if off_axis(excited.element, design.beam) > design.cutoff {
       excited.amplitude == 0.0 and excited.off_axis > design.cutoff

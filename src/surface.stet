@@ -72,9 +72,18 @@ pub data Element {
 // Rotates a direction into the element's frame.
 pub fn Element.to_local(self, direction: Vector) -> Vector { @frame.transpose().apply(direction) }
 
+// Whether this is the element that belongs at an index, in a list that goes row by row.
+pub spec fn is_listed_at(surface: Surface, grid: Grid, index: Int, element: Element) -> Bool {
+  0 <= element.row < grid.rows
+    and 0 <= element.column < grid.columns
+    and index == element.row * grid.columns + element.column
+    and identical(element, element_at(surface, grid, element.row, element.column))
+}
+
 // Returns the elements row by row, from the bottom.
 pub fn place(surface: Surface, grid: Grid) -> List<Element> {
   claim result.size == grid.rows * grid.columns
+  claim every index, element in result { is_listed_at(surface, grid, index, element) }
 
   var elements = List<Element>()
   for row in 0..grid.rows {

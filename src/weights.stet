@@ -2,6 +2,7 @@
 import ./design { Design }
 import ./excitation { Excitation }
 import ./hardware
+import ./surface
 
 pub data Weight { exact: Excitation, attenuator_code: Int, phase_code: Int }
 
@@ -22,7 +23,11 @@ pub fn Weight.status(self, design: Design) -> Status {
 
 // Only `compute` makes one, so these claims hold for every table that's printed or drawn.
 pub type WeightTable { pub readonly design: Design, pub readonly weights: List<Weight> }
+  // Each element of the grid is listed once, row by row.
   claim @weights.size == @design.grid.rows * @design.grid.columns
+  claim every index, weight in @weights {
+    surface.is_listed_at(@design.surface, @design.grid, index, weight.exact.element)
+  }
 
   // An element beyond the horizon is off, and is counted as such.
   claim every weight in @weights {
