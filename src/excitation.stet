@@ -9,6 +9,10 @@ import ./surface { Direction, Element, Vector }
 // doesn't push all the others to the bottom of the attenuator's range.
 const max_boost = 10.0
 
+// An amplitude on no particular scale. It comes from cosines and powers, which the prover can't
+// follow, so each one is checked as it's made. A NaN would otherwise silence the whole array.
+type Strength = F64 where it >= 0.0 and it.is_finite()
+
 pub data Excitation {
   element: Element,
   off_axis: F64,   // the angle from its boresight to the beam, in degrees
@@ -17,7 +21,7 @@ pub data Excitation {
 }
 
 // Regular grids are full of ties, such as two mirrored elements that are exactly at the cutoff. The
-// calls of `round_to` in this module take off the noise that would settle them differently.
+// rounding in this module takes off the noise that would settle them differently.
 fn local_beam(element: Element, beam: Direction) -> Vector {
   element.to_local(beam.frame().z).map(part => part.round_to(13))
 }
@@ -54,28 +58,58 @@ pub fn excite(design: Design) -> List<Excitation> {
     identical(excited.turns, -head_start(design, excited.element))
   }
 
+  // Unless every element is silent, the amplitudes are scaled so that the strongest is 1.
+  claim every excited in result { 0.0 <= excited.amplitude <= 1.0 }
+  claim (any excited in result { excited.amplitude == 1.0 })
+    or every excited in result { excited.amplitude == 0.0 }
+
   elements = surface.place(design.surface, design.grid)
   in_view = elements.filter(element => not is_beyond_horizon(design, element))
   aperture = Aperture.of(in_view, design.beam)
-  strongest = in_view.map(element => strength(design, aperture, element)).max() else 0.0
+  amplitudes = normalize(elements.map(element => strength(design, aperture, element)))
 
-  elements.map(element => {
-    is_off = is_beyond_horizon(design, element) or strongest <= 0.0
+  List.filled_by(elements.size, index => {
+    element = elements[index]
     Excitation {
       element,
       off_axis: off_axis(element, design.beam),
-      amplitude: if is_off {
-        0.0
-      } else {
-        (strength(design, aperture, element) / strongest).round_to(12)
-      },
+      amplitude: amplitudes[index],
       turns: -(element.position.dot(design.beam.frame().z) / design.wavelength()),
     }
   })
 }
 
-// Returns an element's amplitude, on no particular scale.
-fn strength(design: Design, aperture: Aperture, element: Element) -> F64 {
+// Scales the strengths so that the largest is 1, unless they're all 0.
+fn normalize(strengths: [Strength]) -> List<F64> {
+  claim result.size == strengths.size
+  claim every index, amplitude in result {
+    0.0 <= amplitude <= 1.0 and if strengths[index] == 0.0 { amplitude == 0.0 }
+  }
+
+  claim if strengths.any(strength => strength > 0.0) {
+    any amplitude in result { amplitude == 1.0 }
+  }
+
+  strongest = strengths.max() else 0.0
+  strengths.map(strength => relative(strength, strongest))
+}
+
+fn relative(strength: Strength, strongest: Strength) -> F64 {
+  require strength <= strongest
+  claim 0.0 <= result <= 1.0
+  claim if strength == 0.0 { result == 0.0 }
+  claim if 0.0 < strength and strength == strongest { result == 1.0 }
+
+  if strength == 0.0 { return 0.0 }
+
+  // This rounds to 12 places. The prover can't follow `round_to`.
+  (strength / strongest * 1e12).round() / 1e12
+}
+
+fn strength(design: Design, aperture: Aperture, element: Element) -> Strength {
+  claim if is_beyond_horizon(design, element) { result == 0.0 }
+
+  if is_beyond_horizon(design, element) { return 0.0 }
   (across, up) = aperture.locate(element)
   tapered = design.taper.at(across) * design.taper.at(up)
   local = local_beam(element, design.beam)

@@ -65,3 +65,17 @@ pub fn Sketch.design(self) -> Design {
     shifter: @shifter,
   }
 }
+
+// A design with few elements, and any other values that the options accept. The frequency is
+// lowered until the surface is at most `wavelengths` across, and a cone's rows stop short of its
+// tip.
+pub data Extreme { any_design: Design, rows: Few, columns: Few }
+
+pub fn Extreme.design(self, wavelengths: F64) -> Design {
+  var design = @any_design
+  design.grid = Grid { ..design.grid, rows: @rows, columns: @columns }
+  while design.problem() == :past_the_tip { design.grid.rows -= 1 }
+
+  size = design.grid.length().hypot(2.0 * design.surface.radius)
+  Design { ..design, frequency: min(design.frequency, 0.29979 * wavelengths / size) }
+}

@@ -29,6 +29,16 @@ test "a taper is symmetric, and positive inside the aperture" (taper: Taper) {
   }
 }
 
+test "a taper isn't negative on the rim" (taper: Taper) {
+  expect taper.at(1.0) >= 0.0 and taper.at(-1.0) >= 0.0
+}
+
+test "no Taylor taper dips to 0 near the rim, whatever its n-bar" {
+  for level in 14..=100 {
+    for position in [0.96, 0.98, 0.99, 1.0] { expect Taper.taylor(F64(level)).at(position) > 0.0 }
+  }
+}
+
 test "a taper reads back from its text" (taper: Taper) { expect Taper.read("{taper}") == taper }
 
 test "a malformed taper is refused" {

@@ -40,7 +40,12 @@ pub type WeightTable { pub readonly design: Design, pub readonly weights: List<W
   claim every weight in @weights { 0 <= weight.attenuator_code <= @design.attenuator.max_code }
   claim every weight in @weights { 0 <= weight.phase_code < @design.shifter.code_count }
 
-  // Quantizing never swaps two amplitudes.
+  // The strongest element is at full power, unless every element is silent.
+  claim (any weight in @weights { weight.attenuator_code == @design.attenuator.max_code })
+    or every weight in @weights { weight.exact.amplitude == 0.0 }
+
+  // Any two amplitudes can be compared, since none is NaN, and quantizing never swaps them.
+  claim every weight in @weights { 0.0 <= weight.exact.amplitude <= 1.0 }
   claim every a in @weights {
     every b in @weights {
       if a.exact.amplitude <= b.exact.amplitude { a.attenuator_code <= b.attenuator_code }

@@ -1,5 +1,5 @@
 import ./hardware { Attenuator }
-import ./samples { Sketch, ring }
+import ./samples { Extreme, Sketch, ring }
 
 test "a ring's codes, worked out by hand" {
   weights = compute(Design { ..ring, weighting: :matched }).weights[3..10]
@@ -43,4 +43,11 @@ test "a symmetric array that's steered straight ahead gets symmetric codes" (ske
   design = Sketch { ..sketch, azimuth: 0, skew: 0, is_staggered: false }.design()
   codes = compute(design).weights.map(weight => (weight.attenuator_code, weight.phase_code))
   for row in codes.chunks(design.grid.columns) { expect row == row.reversed() }
+}
+
+// The claims are about calls that return, and each strength is checked as it's made.
+test "any design that's accepted gets a table" (extreme: Extreme) {
+  design = extreme.design(wavelengths: 100_000.0)
+  expect design.problem() is none
+  expect compute(design).weights.size == design.grid.rows * design.grid.columns
 }
