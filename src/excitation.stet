@@ -49,9 +49,8 @@ pub fn excite(design: Design) -> List<Excitation> {
   }
 
   claim every excited in result {
-    if off_axis(excited.element, design.beam) > design.cutoff {
-      excited.amplitude == 0.0 and excited.off_axis > design.cutoff
-    }
+    identical(excited.off_axis, off_axis(excited.element, design.beam))
+      and if excited.off_axis > design.cutoff { excited.amplitude == 0.0 }
   }
 
   claim every excited in result {

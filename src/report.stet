@@ -37,7 +37,18 @@ pub fn table_csv(table: WeightTable) -> Text {
   csv
 }
 
+// The counts that a reader of the table would get.
+spec fn count_lines(table: WeightTable) -> [u8] {
+  on = table.weights.count(weight => weight.attenuator_code != 0)
+  off = table.weights.size - on
+  beyond = table.weights.count(weight => weight.status(table.design) == :beyond_horizon)
+  "elements: {table.weights.size}\nactive: {on}\n".bytes
+    + "inactive: {off} ({beyond} beyond the horizon, {off - beyond} too weak)\n".bytes
+}
+
 pub fn summary(table: WeightTable, cuts: [Cut]) -> Text {
+  claim result.starts_with(count_lines(table))
+
   counts = table.counts()
   inactive = counts.beyond_horizon + counts.too_weak
   var text = """

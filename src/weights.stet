@@ -36,6 +36,13 @@ pub type WeightTable { pub readonly design: Design, pub readonly weights: List<W
     }
   }
 
+  // No other element is counted as beyond it.
+  claim every weight in @weights {
+    if weight.status(@design) == :beyond_horizon {
+      excitation.off_axis(weight.exact.element, @design.beam) > @design.cutoff
+    }
+  }
+
   // The hardware is never given a code that it doesn't have.
   claim every weight in @weights { 0 <= weight.attenuator_code <= @design.attenuator.max_code }
   claim every weight in @weights { 0 <= weight.phase_code < @design.shifter.code_count }

@@ -1,0 +1,87 @@
+import ./far_field { sample_angle }
+import ./hardware { Attenuator }
+import ./samples { Sketch, ring }
+import ./surface { Direction, Grid, Surface }
+
+test "the summary tells the elements beyond the horizon from those that are too weak" {
+  coarse = Design { ..ring, taper: :hann, attenuator: Attenuator { max_code: 3 } }
+  expect summary(weights.compute(coarse), [])
+    == "elements: 12\nactive: 3\ninactive: 9 (7 beyond the horizon, 2 too weak)\n"
+}
+
+// A main lobe whose field falls by a tenth with each degree, and a sidelobe at 90 degrees.
+fn two_lobes(center: F64, sidelobe: F64) -> List<F64> {
+  List.filled_by(360, index => {
+    angle = sample_angle(index, 360)
+    if angle == 90.0 { sidelobe } else { max(1.0 - (angle - center).abs() / 10.0, 0.0) }
+  })
+}
+
+test "a cut is described by what the codes give, and not by the exact weights" {
+  cut = Cut { plane: :azimuth, coded: two_lobes(-2.0, 0.1), exact: two_lobes(0.0, 0.001) }
+  expect describe_lobes(cut) == "beamwidth 5.86°, peak offset -2.00°, highest sidelobe -20.0 dB"
+  expect describe_lobes(Cut { ..cut, coded: List.filled(360, 0.0) }) == "no beam"
+}
+
+fn number(cell: Str) -> F64 { cell.to_float() else panic("{cell} isn't a number") }
+
+test "each line of the CSV reads back as its element's weight" (sketch: Sketch) {
+  design = sketch.design()
+  table = weights.compute(design)
+  lines = table_csv(table).lines().map(line => line.split(',').map(cell => "{cell}"))
+  expect lines.size == 1 + sketch.rows * sketch.columns
+  for index, weight in table.weights {
+    [row, column, attenuator, phase, status, amplitude, degrees, off_axis, x, y, z] =
+      lines[index + 1] else panic("a line has 11 cells")
+    expect (row.to_int(), column.to_int()) == (index / sketch.columns, index % sketch.columns)
+    expect (attenuator.to_int(), phase.to_int()) == (weight.attenuator_code, weight.phase_code)
+    expect status == weight.status(design).name
+
+    exact = weight.exact
+    expect number(amplitude).is_near(exact.amplitude, 5.01e-7)
+    expect number(off_axis).is_near(exact.off_axis, 5.01e-4)
+    for axis, cell in [x, y, z] {
+      expect number(cell).is_near(exact.element.position.component(axis), 5.01e-7)
+    }
+
+    turns_apart = number(degrees) / 360.0 - exact.turns
+    expect 0.0 <= number(degrees) < 360.0
+    expect turns_apart.is_near(turns_apart.round(), 5.01e-4 / 360.0)
+  }
+}
+
+test "a tiny negative number has no minus sign" {
+  expect [-0.004, -0.0, -0.006].map(value => fixed(value, 2)) == ["0.00", "0.00", "-0.01"]
+}
+
+test "a picture's caption gives the whole design" {
+  cone = Design {
+    ..ring,
+    surface: Surface { radius: 2.0, half_angle: 20.0 },
+    grid: Grid { rows: 3, columns: 4, row_spacing: 0.5, arc: 120.0 },
+    frequency: 10.0,
+    taper: :taylor(30.0),
+    weighting: :taper_only,
+    beam: Direction { azimuth: -40.0, elevation: 5.0 },
+    attenuator: Attenuator { max_code: 31, step_db: 0.25 },
+  }
+
+  (array, steering) = describe_design(cone)
+  expect array.split_text(" · ").list() == [
+    "20° cone of radius 2 m",
+    "3 × 4 elements over 120°",
+    "row spacing 0.5 m",
+    "10 GHz",
+    "element cos:1",
+  ]
+  expect steering.split_text(" · ").list() == [
+    "Beam at azimuth -40°, elevation 5°",
+    "cutoff 60°",
+    "taper taylor:30",
+    "weighting taper-only",
+    "attenuator codes 0 to 31, 0.25 dB apart",
+    "64 phase codes",
+  ]
+  expect describe_design(ring).0.starts_with("Cylinder of radius 1 m")
+  expect describe_design(ring).1.contains("attenuator codes 0 to 63, linear")
+}
