@@ -1,5 +1,7 @@
 // These tests run the real main on a simulated machine.
 import server/scenarios { CommandResult, check_concurrent, read_file, run_command }
+import ./design { Design }
+import ./samples { Sketch }
 
 // Three elements, at -60, 0 and 60 degrees. The wavelength is 1 m.
 const three =
@@ -47,7 +49,7 @@ test "the printed count is the number of nonzero codes in the saved table" with 
   })
 }
 
-test "each option reaches the design" with scenarios {
+test "a cone's table, worked out by hand" with scenarios {
   cone = "cone --radius 1 --half-angle 30 --rows 2 --columns 1 --arc 120 --stagger --row-spacing 1"
   beam = "--frequency 0.299792458 --azimuth 60 --elevation 30 --cutoff 52"
   shaping = "--element cardioid --weighting matched --attenuator-max 100 --attenuator-step 0.1"
@@ -59,6 +61,66 @@ test "each option reaches the design" with scenarios {
       "0,0,82,204,active,0.812500,204.115,51.318,1.000000,0.000000,0.000000",
       "1,0,100,48,active,1.000000,48.231,0.000,0.250000,0.433013,0.866025",
     ]
+  })
+}
+
+test "a tapered column's table and counts, worked out by hand" with scenarios {
+  column = "cylinder --radius 1 --rows 5 --columns 1 --row-spacing 0.5 --frequency 0.299792458"
+  with_tool(() => {
+    result = run_command("{column} --taper hann --attenuator-max 5 --out out")
+    expect result.stdout.lines()[..3]
+      == ["elements: 5", "active: 3", "inactive: 2 (0 beyond the horizon, 2 too weak)"]
+
+    // The amplitudes are cos² of 72, 36 and 0 degrees.
+    expect saved("weights.csv").lines()[1..4] == [
+      "0,0,0,0,too_weak,0.095492,0.000,0.000,1.000000,0.000000,0.000000",
+      "1,0,3,0,active,0.654508,0.000,0.000,1.000000,0.000000,0.500000",
+      "2,0,5,0,active,1.000000,0.000,0.000,1.000000,0.000000,1.000000",
+    ]
+  })
+}
+
+fn command_line(design: Design) -> Text {
+  (surface, grid, attenuator) = (design.surface, design.grid, design.attenuator)
+  words: List<Text> = [
+    if surface.half_angle == 0.0 { "cylinder" } else { "cone --half-angle {surface.half_angle}" },
+    "--radius {surface.radius} --rows {grid.rows} --columns {grid.columns}",
+    "--row-spacing {grid.row_spacing} --arc {grid.arc}",
+    if grid.is_staggered { "--stagger" } else { "" },
+    "--frequency {design.frequency} --element {design.pattern} --taper {design.taper}",
+    "--weighting {design.weighting.name.replace("_", "-")} --cutoff {design.cutoff}",
+    "--azimuth {design.beam.azimuth} --elevation {design.beam.elevation}",
+    "--attenuator-max {attenuator.max_code} --phase-codes {design.shifter.code_count}",
+    if attenuator.step_db is some(step) { "--attenuator-step {step}" } else { "" },
+  ]
+  words.filter(word => not word.is_empty()).join(" ")
+}
+
+// The pictures' captions name every option but `--stagger`, so none can be dropped unnoticed.
+test "each option reaches the design, and each result its own file" (sketch: Sketch)
+    with scenarios {
+  design = Sketch { ..sketch, rows: min(sketch.rows, 3), columns: min(sketch.columns, 4) }.design()
+  table = weights.compute(design)
+  cuts = [far_field.cut(table, :azimuth), far_field.cut(table, :elevation)]
+  with_tool(() => {
+    expect run_command("{command_line(design)} --out out")
+      == CommandResult { stdout: report.summary(table, cuts) }
+    expect saved("weights.csv") == report.table_csv(table)
+    expect saved("map.svg") == map_picture.draw(table)
+    expect saved("cuts.svg") == cut_picture.draw(design, cuts)
+  })
+}
+
+test "the options that are left out have their defaults" with scenarios {
+  with_tool(() => {
+    _ = run_command("cylinder --radius 1 --rows 1 --columns 3 --row-spacing 1 --frequency 1 -o out")
+    defaults = [
+      "over 360°",
+      "element cos:1<",
+      "azimuth 0°, elevation 0° · cutoff 75° · taper uniform · weighting equalize",
+      "attenuator codes 0 to 63, linear · 64 phase codes",
+    ]
+    for words in defaults { expect saved("map.svg").contains(words) }
   })
 }
 
