@@ -1,5 +1,5 @@
 // These tests run the real main on a simulated machine.
-import server/scenarios { CommandResult, check_concurrent, read_file, run_command }
+import server/scenarios { CommandResult, check_concurrent, read_file, run_command, set_disk_fault }
 import ./design { Design }
 import ./samples { Sketch }
 
@@ -143,17 +143,24 @@ test "the summary describes the beam, or says that there's none" with scenarios 
   })
 }
 
-table Mistake      | arguments: Str        | message: Str {
-  flat             | "--radius 0"          | "--radius"
-  no_rows          | "--rows 0"            | "has to be at least 1"
-  overhead         | "--elevation 91"      | "has to be from -90 to 90"
-  not_a_number     | "--cutoff NaN"        | "--cutoff"
-  no_codes         | "--phase-codes 0"     | "--phase-codes"
-  no_step          | "--attenuator-step 0" | "has to be above 0"
-  pattern          | "--element horn"      | "cos:Q"
-  taper            | "--taper taylor:5"    | "from 14 to 100"
-  leaning_cylinder | "--half-angle 10"     | "--half-angle is only for a cone"
-  hertz            | "--frequency 1e10"    | "over 100,000 wavelengths"
+table Mistake      | arguments: Str                | message: Str {
+  flat             | "--radius 0"                  | "--radius"
+  no_rows          | "--rows 0"                    | "has to be at least 1"
+  overhead         | "--elevation 91"              | "has to be from -90 to 90"
+  not_a_number     | "--cutoff NaN"                | "--cutoff"
+  no_codes         | "--phase-codes 0"             | "--phase-codes"
+  no_step          | "--attenuator-step 0"         | "has to be above 0"
+  pattern          | "--element horn"              | "cos:Q"
+  taper            | "--taper taylor:5"            | "from 14 to 100"
+  leaning_cylinder | "--half-angle 10"             | "--half-angle is only for a cone"
+  wide_arc         | "--arc 361"                   | "at most 360"
+  wide_cutoff      | "--cutoff 181"                | "has to be from 0 to 180"
+  no_amplitudes    | "--attenuator-max 0"          | "--attenuator-max"
+  wide_amplitudes  | "--attenuator-max 4294967296" | "--attenuator-max"
+  wide_phases      | "--phase-codes 4294967297"    | "--phase-codes"
+  tiny             | "--row-spacing 9e-10"         | "has to be from 1e-9 to 1e9"
+  huge             | "--radius 1.1e9"              | "has to be from 1e-9 to 1e9"
+  hertz            | "--frequency 1e10"            | "over 100,000 wavelengths"
 }
 
 test "a mistake in the options is refused, and nothing is saved" with scenarios {
@@ -179,6 +186,29 @@ test "results that can't be saved aren't reported" with scenarios {
     result = run_command("{three} --out a-file")
     expect (result.exit_code, result.stdout) == (1, "")
     expect result.stderr.contains("a-file")
+  })
+}
+
+fn saved_files() -> List<Text> {
+  ["map.svg", "cuts.svg", "weights.csv"].map(name => saved(name))
+}
+
+test "a failing disk leaves whole files, and never a new table beside old pictures" with scenarios {
+  good_syncs = each(0..7)  // A run syncs once for the folder, and twice for each file.
+  with_tool(() => {
+    _ = run_command("{three} --azimuth 30 --out out")
+    new_files = saved_files()
+    _ = run_command("{three} --out out")
+    old_files = saved_files()
+
+    set_disk_fault(:error_after(good_syncs))
+    result = run_command("{three} --azimuth 30 --out out")
+    set_disk_fault(:ok)
+    expect (result.exit_code, result.stdout) == (1, "")
+
+    files = saved_files()
+    for index, file in files { expect file == old_files[index] or file == new_files[index] }
+    if files[2] == new_files[2] { expect files == new_files }
   })
 }
 

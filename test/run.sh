@@ -21,18 +21,46 @@ check() {
         if ($3 < 0 || $3 > 31 || $4 < 0 || $4 >= 48) refuse("a code is out of range")
         if ($3 < previous) refuse("two amplitudes were swapped")
         previous = $3
+        if ($6 < 0 || $6 > 1) refuse("an amplitude is out of range")
 
         turns = (($9 * cos(az) + $10 * sin(az)) * cos(el) + $11 * sin(el)) / 0.0299792458 + $4 / 48
         if (cos(turns * 360 * degree) < cos(3.77 * degree)) refuse("out of step")
-        if ($3 != 0) active++
+        if ($3 != 0) active++; else if ($8 > 70) beyond++; else weak++
       }
-      END { print "active: " active }
+      END {
+        if (previous != 31) refuse("the strongest element is not at full power")
+        print "elements: " NR
+        print "active: " active
+        printf "inactive: %d (%d beyond the horizon, %d too weak)\n", beyond + weak, beyond, weak
+      }
     ' > counted
-  grep -qxFf counted summary || { cat counted summary; exit 1; }
+  head -n 3 summary | diff counted -
+  grep -q '>Element map<' out/map.svg
+  grep -q '>Pattern cuts<' out/cuts.svg
 }
 
 check 37 -12 0 cylinder --radius 0.6 --rows 100 --columns 256 --row-spacing 0.015 --taper taylor:30
 check -150 40 15 cone --radius 0.3 --half-angle 15 --rows 40 --columns 96 --row-spacing 0.015 \
   --stagger --element cos:1.5,1 --taper hamming --attenuator-step 0.5
+
+# The first example in README.md.
+"$PROGRAM" cylinder --radius 0.15 --rows 12 --columns 64 --row-spacing 0.015 --frequency 10 \
+  --taper taylor:30 --azimuth 40 --elevation 15 --out mast > summary
+diff - summary <<END
+elements: 768
+active: 312
+inactive: 456 (456 beyond the horizon, 0 too weak)
+azimuth cut: beamwidth 6.70°, peak offset 0.00°, highest sidelobe -27.9 dB
+elevation cut: beamwidth 10.91°, peak offset -0.21°, highest sidelobe -28.9 dB
+END
+
+# A summary that can't be printed is a failure.
+if [ -c /dev/full ]; then
+  status=0
+  "$PROGRAM" cylinder --radius 1 --rows 1 --columns 3 --row-spacing 1 --frequency 1 --out lost \
+    > /dev/full 2> errors || status=$?
+  [ "$status" = 1 ]
+  grep -q "the summary was lost" errors
+fi
 
 "$PROGRAM" --help | grep -q usage
