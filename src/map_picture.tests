@@ -1,4 +1,6 @@
-import ./samples { Sketch, ring }
+import ./hardware { Attenuator, PhaseShifter }
+import ./samples { Extreme, Sketch, ring }
+import ./svg_reader { Tag, key_color, tags }
 
 test "a tile names its element's codes, and is gray if it's off" {
   table = weights.compute(ring)
@@ -9,6 +11,94 @@ test "a tile names its element's codes, and is gray if it's off" {
   expect view.contains(
     "{layer.color(ring, code)}\"><title>row 0, column 5: attenuator 63, phase 9<"
   )
+}
+
+// Returns the part of a picture from one heading up to the next.
+fn section(picture: Str, heading: Str) -> Str {
+  (_, some(rest)) = picture.cut_text(">{heading}</text>") else panic("nothing says {heading}")
+  rest.cut_text("font-weight").0
+}
+
+// Returns the tiles of the solid view and of the unrolled one.
+fn views(layer: Str) -> (List<Tag>, List<Tag>) {
+  [_, solid, unrolled] = layer.split_text("<g ").list() else panic("a layer has two views")
+  (tags(solid.cut_text("</g>").0, "polygon"), tags(unrolled, "polygon"))
+}
+
+test "the key counts each kind of inactive element, in the color of its tiles" {
+  coarse = Design { ..ring, taper: :hann, attenuator: Attenuator { max_code: 3 } }
+  picture = draw(weights.compute(coarse))
+  expect picture.contains(">3 of 12 active<")
+
+  (_, unrolled) = views(section(picture, each("Attenuator codes", "Phase codes")))
+  fills = unrolled.map(tile => tile.attribute("fill"))
+  (beyond, weak) = (key_color(picture, "7 beyond the horizon"), key_color(picture, "2 too weak"))
+  expect fills
+      .map(fill => if fill == beyond { "-" } else if fill == weak { "w" } else { "#" })
+      .join("")
+    == "----w###w---"
+}
+
+test "an active tile has its code's color on the bar, in both views" (sketch: Sketch) {
+  design = Design {
+    ..sketch.design(),
+    attenuator: Attenuator { max_code: 7 },
+    shifter: PhaseShifter { code_count: 12 },
+  }
+
+  table = weights.compute(design)
+  picture = draw(table)
+  for (heading, lowest, highest) in [("Attenuator codes", 1, 7), ("Phase codes", 0, 11)] {
+    layer = section(picture, heading)
+    bar = tags(layer, "rect").map(tag => tag.attribute("fill"))
+    expect bar.size == highest - lowest + 1 and Set.of(bar).size == bar.size
+    expect tags(layer, "text")[..2].map(tag => tag.text) == ["{lowest}", "{highest}"]
+
+    (solid, unrolled) = views(layer)
+    expect unrolled.size == table.weights.size
+    for index, weight in table.weights {
+      (tile, attenuator, phase) = (unrolled[index], weight.attenuator_code, weight.phase_code)
+      (row, column) = (index / sketch.columns, index % sketch.columns)
+      expect tile.text == "row {row}, column {column}: attenuator {attenuator}, phase {phase}"
+
+      fill = tile.attribute("fill")
+      code = if heading == "Phase codes" { phase } else { attenuator }
+      expect bar.find(fill) == if attenuator == 0 { none } else { code - lowest }
+      for face in solid.filter(face => face.text == tile.text) {
+        expect face.attribute("fill") == fill or face.attribute("fill") == inside_color
+      }
+    }
+  }
+}
+
+test "the unrolled view has row 0 at the bottom, and each column over its azimuth" {
+  grid = surface.Grid { rows: 2, columns: 2, row_spacing: 0.5, arc: 180.0 }
+  layer = section(draw(weights.compute(Design { ..ring, grid })), "Phase codes")
+  [first, right, above, _] = views(layer).1.map(tile => tile.center()) else panic("it has four")
+  expect right.x > first.x and above.y < first.y
+
+  marks = tags(layer, "text").filter(tag => tag.text is "-45°" | "45°").sorted_by(tag => tag.text)
+  expect marks[0].number("x").is_near(first.x, 0.02) and marks[1].number("x").is_near(right.x, 0.02)
+}
+
+test "the solid view shows the side that faces the beam, with the arrow leaving it" {
+  // The viewer is 40 degrees nearer to azimuth 0 than the beam is.
+  (azimuth, facing, behind, side) = each((15.0, 6, 0, 1.0), (-75.0, 3, 9, -1.0))
+  table = weights.compute(Design { ..ring, beam: Direction { azimuth, elevation: 0.0 } })
+  layer = section(draw(table), "Attenuator codes")
+  (solid, _) = views(layer)
+  front = solid.find_where(tile => tile.text.contains("column {facing}:")) else panic("it's drawn")
+  back = solid.find_where(tile => tile.text.contains("column {behind}:")) else panic("it's drawn")
+  expect solid[front].attribute("fill") == Layer.attenuator.color(ring, 63)
+  expect solid[back].attribute("fill") == inside_color and back < front
+
+  [tail, neck] = tags(layer, "polyline")[0].points() else panic("the arrow is straight")
+  expect side * (neck.x - tail.x) > 0.0 and side * (solid[front].center().x - tail.x) > 0.0
+}
+
+test "any design that's accepted gets a map with only real numbers" (extreme: Extreme) {
+  picture = draw(weights.compute(extreme.design(wavelengths: 100_000.0)))
+  expect not picture.contains("NaN") and not picture.contains("Infinity")
 }
 
 test "every design gives a map with its active count and only real numbers" (sketch: Sketch) {
