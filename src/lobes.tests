@@ -61,3 +61,18 @@ test "an equalized cylinder has the sidelobes of its taper, wherever it's steere
 
   expect lobes.sidelobe_db is some(level) and level.is_near(-25.0, 1.5)
 }
+
+test "elements that are edge-on to a whole cut add nothing to it" {
+  // Two columns are exactly 90 degrees from the beam, and the cutoff decides whether they're on.
+  design = Design {
+    ..ring,
+    grid: Grid { rows: 4, columns: 12, row_spacing: 0.5 },
+    pattern: each(:cosine(0.0, 0.0), :cosine(0.1, 0.1)),
+    weighting: :taper_only,
+    beam: Direction { azimuth: each(15.0, 45.0, 75.0), elevation: 10.0 },
+  }
+
+  with_them = far_field.cut(weights.compute(Design { ..design, cutoff: 90.0 }), :elevation)
+  without = far_field.cut(weights.compute(Design { ..design, cutoff: 89.0 }), :elevation)
+  expect measure(with_them.coded) == measure(without.coded)
+}

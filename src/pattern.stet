@@ -1,6 +1,10 @@
 // The field that one element radiates, in its own frame.
 import ./surface { Vector }
 
+// A smaller cosine than this is rounding error. A low exponent would make a strong field of it, and
+// an element that's edge-on to a whole cut would flicker from one sample to the next.
+const edge_on_cosine = 5e-14
+
 pub type Exponent = F64 where it >= 0.0 and it.is_finite()
 
 // `cosine` is cos^q of the angle from boresight, and is silent behind the element. It has one q for
@@ -18,7 +22,7 @@ pub fn ElementPattern.gain(self, local: Vector) -> F64 {
 
 // Between the two planes, their patterns are blended by the angle around the boresight.
 fn cosine_gain(across: F64, along: F64, local: Vector) -> F64 {
-  if local.z <= 0.0 { return 0.0 }
+  if local.z < edge_on_cosine { return 0.0 }
   sideways = local.xy().length_squared()
   if sideways == 0.0 { return 1.0 }
 
