@@ -1,3 +1,4 @@
+import ./model
 import ./samples { Sketch, ring }
 import ./surface { Grid, Surface }
 
@@ -93,4 +94,32 @@ test "amplitudes run from 0 to 1, and the strongest is 1" (sketch: Sketch) {
   all = excite(sketch.design()).map(excited => excited.amplitude)
   expect all.all(amplitude => 0.0 <= amplitude <= 1.0)
   expect all.has(1.0) or all.all(amplitude => amplitude == 0.0)
+}
+
+// The claims would allow any amplitudes whose strongest is 1, or none at all.
+test "amplitudes match a plain model of each weighting" (sketch: Sketch) {
+  design = model.mild_design(sketch)
+  beam = model.unit(design.beam.azimuth, design.beam.elevation)
+  all = excite(design)
+  in_view = all.filter(excited => excited.off_axis <= design.cutoff).map(excited => excited.element)
+  aperture = Aperture.of(in_view, design.beam)
+
+  expected = List.filled_by(all.size, index => {
+    if all[index].off_axis > design.cutoff { return 0.0 }
+    radiator = model.radiator(design, index)
+    parts = radiator.parts(beam).map(part => part.round_to(13))  // `local_beam` rounds them too.
+    (facing, gain) = (parts.z, model.gain(design, parts))
+    (across, up) = aperture.locate(all[index].element)
+    design.taper.at(across) * design.taper.at(up) * match design.weighting {
+      :taper_only => 1.0
+      :matched => gain
+      :equalize => if facing > 0.0 { radiator.radius * min(facing / gain, 10.0) } else { 0.0 }
+    }
+  })
+
+  strongest = expected.max() else panic("a grid isn't empty")
+  for index, excited in all {
+    relative_to_strongest = if strongest > 0.0 { expected[index] / strongest } else { 0.0 }
+    expect excited.amplitude.is_near(relative_to_strongest, 1e-9)
+  }
 }

@@ -1,5 +1,6 @@
 import math { pi }
 import ./hardware { Attenuator, PhaseShifter }
+import ./model
 import ./samples { Sketch, ring }
 import ./surface { Direction, Grid }
 
@@ -65,4 +66,32 @@ test "exact weights add up fully toward the beam" (sketch: Sketch) {
 test "a larger array gets more samples" {
   tall = Design { ..ring, grid: Grid { rows: 2, columns: 1, row_spacing: 1000.0 } }
   expect sample_count(tall, sources(weights.compute(tall))) == 100_532
+}
+
+test "a cut matches a plain sum over the table's codes" (sketch: Sketch, plane: Plane) {
+  design = model.mild_design(Sketch { ..sketch, rows: min(sketch.rows, 3) })
+  (azimuth, elevation) = (design.beam.azimuth, design.beam.elevation)
+  sideways = match plane {
+    :azimuth => model.unit(azimuth + 90.0, 0.0)
+    :elevation => model.unit(azimuth, elevation + 90.0)
+  }
+
+  table = weights.compute(design)
+  levels = cut(table, plane).coded
+  for sample in 7..levels.size by 211 {
+    angle = tau * F64(sample) / F64(levels.size) - pi
+    toward = model.unit(azimuth, elevation) * angle.cos() + sideways * angle.sin()
+    var re = 0.0, im = 0.0
+    for index, weight in table.weights {
+      radiator = model.radiator(design, index)
+      gain = model.gain(design, radiator.parts(toward))
+      size = design.attenuator.amplitude(weight.attenuator_code) * gain
+      turns = radiator.position.dot(toward) / 0.0299792458
+        + F64(weight.phase_code) / F64(design.shifter.code_count)
+      re += size * (tau * turns).cos()
+      im += size * (tau * turns).sin()
+    }
+
+    expect levels[sample].is_near(re.hypot(im), 1e-9)
+  }
 }
