@@ -1,5 +1,5 @@
 import ./samples { Sketch, ring }
-import ./svg_reader { Tag, key_color, tags }
+import ./svg_reader { Tag, is_well_nested, key_color, tags }
 import ./taper
 import ./weights
 
@@ -68,6 +68,9 @@ test "each cut is headed by its plane and its own measurements" {
   for index, title in ["Azimuth cut", "Elevation cut"] {
     heading = texts.find("{title}") else panic("nothing says {title}")
     expect texts[heading + 1] == report.describe_lobes(cuts[index])
+
+    captions = texts.filter(text => text.starts_with("angle from the beam"))
+    expect captions[2 * index..2 * index + 2].all(text => text.ends_with(cuts[index].plane.name))
   }
 }
 
@@ -78,6 +81,10 @@ test "the close-up takes in three beamwidths to each side, in a round number of 
   expect close_span(Cut { ..spikes[0], coded }) == span
 }
 
+test "the close-up widens for a peak that's off the steering direction" {
+  expect close_span(Cut { ..spikes[0], coded: spike(-1, 1.0) }) == 3.0
+}
+
 test "a plot goes at least 20 dB below a Taylor taper's sidelobes" (level: taper.SidelobeDb) {
   expect F64(depth_for(Design { ..ring, taper: :taylor(level) })) >= level + 20.0
 }
@@ -86,6 +93,7 @@ test "every design gives a picture with four plots and only real numbers" (sketc
   design = Sketch { ..sketch, rows: min(sketch.rows, 2) }.design()
   table = weights.compute(design)
   picture = draw(design, Plane.all.map(plane => far_field.cut(table, plane)))
+  expect is_well_nested(picture)
   expect picture.count("<polyline") == 8
   expect not picture.contains("NaN") and not picture.contains("Infinity")
 }

@@ -13,3 +13,8 @@ test "a frequency in hertz is refused" {
   expect Design { ..ring, frequency: 14_000.0 }.problem() is none
   expect Design { ..ring, frequency: each(15_000.0, 1e10, 1e308) }.problem() == :too_large
 }
+
+test "a surface's length counts toward its size" {
+  (row_spacing, problem) = each((49_000.0, none), (51_000.0, some(Problem.too_large)))
+  expect Design { ..ring, grid: Grid { rows: 3, columns: 1, row_spacing } }.problem() == problem
+}

@@ -1,6 +1,6 @@
 import ./hardware { Attenuator, PhaseShifter }
 import ./samples { Extreme, Sketch, ring }
-import ./svg_reader { Tag, key_color, tags }
+import ./svg_reader { Tag, is_well_nested, key_color, tags }
 
 test "a tile names its element's codes, and is gray if it's off" {
   table = weights.compute(ring)
@@ -71,6 +71,18 @@ test "an active tile has its code's color on the bar, in both views" (sketch: Sk
   }
 }
 
+test "a bar with more codes than bands still runs from the lowest to the highest" {
+  fine = Design { ..ring, attenuator: Attenuator { max_code: 1023 } }
+  bar = tags(color_bar(fine, :attenuator, 0.0, 0.0).xml(), "rect").map(tag => tag.attribute("fill"))
+  expect [bar[0], bar[bar.size - 1]] == [1, 1023].map(code => Layer.attenuator.color(fine, code))
+}
+
+test "the arrow starts at the middle of the active elements" {
+  // The five of them are at 0, 30 and 60 degrees to each side of the beam.
+  (tail, _) = beam_ends(weights.compute(ring))
+  expect (tail - ring.beam.frame().z * (2.0 + F64(3.0).sqrt()) / 5.0).length() < 1e-12
+}
+
 test "the unrolled view has row 0 at the bottom, and each column over its azimuth" {
   grid = surface.Grid { rows: 2, columns: 2, row_spacing: 0.5, arc: 180.0 }
   layer = section(draw(weights.compute(Design { ..ring, grid })), "Phase codes")
@@ -105,6 +117,7 @@ test "every design gives a map with its active count and only real numbers" (ske
   table = weights.compute(sketch.design())
   picture = draw(table)
   active = table.weights.count(weight => weight.attenuator_code != 0)
+  expect is_well_nested(picture)
   expect picture.contains(">{active} of {sketch.rows * sketch.columns} active<")
   expect not picture.contains("NaN") and not picture.contains("Infinity")
 }

@@ -17,6 +17,7 @@ test "a cone's rows shrink, and its elements lean toward the tip" {
   top = place(cone, Grid { rows: 2, columns: 1, row_spacing: 2.0 })[1]
   root_3 = F64(3.0).sqrt()
   expect is_close(top.position, vec3(1.0, 0.0, root_3))
+  expect top.width.is_near(tau, 1e-12)
   expect is_close(top.frame.z, vec3(root_3 / 2.0, 0.0, 0.5))
   expect is_close(top.to_local(vec3(0.0, 0.0, 1.0)), vec3(0.0, root_3 / 2.0, 0.5))
   expect is_close(top.to_local(vec3(0.0, 1.0, 0.0)), vec3(1.0, 0.0, 0.0))

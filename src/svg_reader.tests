@@ -40,3 +40,18 @@ pub fn key_color(picture: Str, label: Str) -> Text {
   (before, some(_)) = picture.cut_text(">{label}</text>") else panic("no label says {label}")
   (tags(before, "rect").last() else panic("no swatch comes before {label}")).attribute("fill")
 }
+
+// Whether the picture is one svg element in which every tag is closed. A browser shows no other.
+pub fn is_well_nested(picture: Str) -> Bool {
+  var open = List<Str>()
+  for rest in picture.split('<').list()[1..] {
+    (source, _) = rest.cut('>')
+    if source.strip_prefix("/") is some(name) {
+      if open.pop() != name { return false }
+    } else if not source.ends_with("/") {
+      open.push(source.cut(' ').0)
+    }
+  }
+
+  open.is_empty() and picture.starts_with("<svg ") and picture.ends_with("</svg>\n")
+}
