@@ -25,12 +25,16 @@
   that mirrored elements are treated alike.
 - An element within the horizon whose amplitude rounds to code 0 is inactive too, as "too weak". With
   `--attenuator-step`, that's one that's more than half a step below code 1.
+- Amplitudes are rounded to 1e-12 of the strongest, so an element that's more than 246 dB down is too
+  weak on any attenuator. So is one whose gain toward the beam is too small for a float, unless the
+  weighting is `taper-only`.
 - The strongest element gets the maximum code. A tie between two codes goes to the higher one.
 - Phases are relative to the point on the axis at row 0. An inactive element still has its phase code.
 - The taper spans the elements within the horizon, and half a spacing beyond them. Its height is
   taken strip by strip. A curved or hollow aperture won't always reach a Taylor taper's sidelobes.
 - `equalize` boosts an element by at most 20 dB, and switches off one that's 90 degrees or more from
   the beam, whatever the cutoff.
+- A `cos` pattern is silent at exactly 90 degrees from its boresight, even `cos:0`.
 - If no element is active, the table of zeros is still saved, the cuts say "no beam" and the exit
   code is 0. They also say that of a pattern that never falls to half power.
 - The main lobe is the one that holds the steering direction, so a higher grating lobe is reported

@@ -47,16 +47,36 @@ columns are centered on +x. Azimuth runs from +x toward +y, and elevation toward
 ## What's proved, and what's tested
 Proved, for every table that the program computes:
 
+- It lists each row and column of the grid once, row by row. Where that puts an element, and which
+  way it faces, is only tested.
 - An element whose computed angle from the beam is over the cutoff gets attenuator code 0, and is
-  counted as inactive. Working out that angle is only tested, against spherical trigonometry.
-- Every attenuator code is from 0 to the maximum.
-- A weaker element never gets a higher attenuator code than a stronger one. That each gets the
-  nearest code is only tested.
-- Every phase code is at least 0 and less than the code count, and differs from the element's phase,
-  once that's rounded to whole steps, by whole turns. The rounding is only tested.
-- The active count is the number of nonzero attenuator codes, and the counts add up to rows times
-  columns. Writing the codes and the counts out is only tested.
+  counted as beyond the horizon. No other element is counted so. Working out that angle is only
+  tested.
+- Every amplitude is from 0 to 1, and every attenuator code from 0 to the maximum. The strongest
+  element gets the maximum, unless every amplitude is 0. Which amplitude an element within the
+  horizon should have, and so that it's on at all, is only tested.
+- A weaker element never gets a higher attenuator code than a stronger one.
+- On a linear attenuator, each code is within half a code of its amplitude, plus 1e-15 of the
+  maximum for rounding. With `--attenuator-step`, the amplitude is between the computed levels half
+  a step to each side of its code. That those levels are the right number of dB is only tested.
+- Every phase code is at least 0 and less than the code count, and wrapping only takes off whole
+  turns.
+- Toward the beam, every element's signal arrives in step to within half a phase code, plus a
+  millionth of a code and 1e-15 of its unwrapped phase for rounding. That goes by the computed
+  position, beam direction and wavelength, which are only tested.
+- The summary's counts are the table's: the active count is the number of nonzero attenuator codes,
+  and the rest are inactive. That the command prints this summary, and saves the same table as CSV,
+  is only tested.
 
-Only tested: the elements' positions and orientations, that their signals arrive in step toward the
-beam, the element patterns, tapers and weightings, the cuts and their measurements, the pictures,
-the command line and the saving of files.
+Checked on every run: no element's amplitude is negative, infinite or NaN before it's scaled, and
+no phase is over a million turns. The program would stop before it saved anything. That no accepted
+design fails those checks, or stops it in another way, is only tested.
+
+Only tested:
+
+- The positions, orientations, element patterns, weightings and cuts, by hand and against a plain
+  model in textbook trigonometry.
+- The tapers, against their published sidelobes, and how they're laid over the aperture.
+- The beamwidths and sidelobes, on patterns whose answers are known.
+- The CSV and the pictures, by reading them back.
+- The command line and the saving of files, with a failing disk and with two runs at once.
