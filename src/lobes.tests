@@ -76,3 +76,18 @@ test "elements that are edge-on to a whole cut add nothing to it" {
   without = far_field.cut(weights.compute(Design { ..design, cutoff: 89.0 }), :elevation)
   expect measure(with_them.coded) == measure(without.coded)
 }
+
+test "a mast with no cutoff still has the sidelobes of its taper" {
+  design = Design {
+    ..ring,
+    surface: Surface { radius: 5.0 },
+    grid: Grid { rows: 12, columns: 64, row_spacing: 0.5 },
+    taper: :taylor(30.0),
+    weighting: each(:equalize, :matched),
+    beam: Direction { azimuth: 0.0, elevation: 30.0 },
+    cutoff: 180.0,
+  }
+
+  lobes = measure(far_field.cut(weights.compute(design), :elevation).coded) else panic("no beam")
+  expect lobes.sidelobe_db is some(level) and level < -28.0
+}
