@@ -60,6 +60,14 @@ test "an aperture that's edge-on is tapered along its length" {
   expect amplitudes(edge_on) == [0.5, 1.0, 0.5]
 }
 
+test "elements that are off don't change the others, whatever switched them off" (sketch: Sketch) {
+  // A higher exponent could make an element that's on look as if it's off.
+  design = Design { ..sketch.design(), pattern: each(:isotropic, :cardioid, :cosine(1.0, 0.5)) }
+  on = excite(Design { ..design, taper: :uniform }).filter(excited => excited.amplitude > 0.0)
+  tightest = on.map(excited => excited.off_axis).max() else return
+  expect amplitudes(design) == amplitudes(Design { ..design, cutoff: tightest })
+}
+
 test "an element on the rim of a narrow aperture doesn't get a negative amplitude" {
   sliver = Design {
     ..ring,
