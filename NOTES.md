@@ -30,8 +30,9 @@
   weighting is `taper-only`.
 - The strongest element gets the maximum code. A tie between two codes goes to the higher one.
 - Phases are relative to the point on the axis at row 0. An inactive element still has its phase code.
-- The taper spans the elements within the horizon, and half a spacing beyond them. Its height is
-  taken strip by strip. A curved or hollow aperture won't always reach a Taylor taper's sidelobes.
+- The taper spans the elements that the cutoff and the weighting leave on, and half a spacing beyond
+  them. Its height is taken strip by strip. A curved or hollow aperture won't always reach a Taylor
+  taper's sidelobes.
 - `equalize` boosts an element by at most 20 dB, and switches off one that's 90 degrees or more from
   the beam, whatever the cutoff.
 - A `cos` pattern is silent at exactly 90 degrees from its boresight, even `cos:0`.

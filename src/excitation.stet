@@ -63,8 +63,8 @@ pub fn excite(design: Design) -> List<Excitation> {
     or every excited in result { excited.amplitude == 0.0 }
 
   elements = surface.place(design.surface, design.grid)
-  in_view = elements.filter(element => not is_beyond_horizon(design, element))
-  aperture = Aperture.of(in_view, design.beam)
+  in_use = elements.filter(element => untapered(design, element) > 0.0)
+  aperture = Aperture.of(in_use, design.beam)
   amplitudes = normalize(elements.map(element => strength(design, aperture, element)))
 
   List.filled_by(elements.size, index => {
@@ -108,18 +108,25 @@ fn relative(strength: Strength, strongest: Strength) -> F64 {
 fn strength(design: Design, aperture: Aperture, element: Element) -> Strength {
   claim if is_beyond_horizon(design, element) { result == 0.0 }
 
-  if is_beyond_horizon(design, element) { return 0.0 }
+  full = untapered(design, element)
+  if full == 0.0 { return 0.0 }  // It's no part of the aperture.
   (across, up) = aperture.locate(element)
-  tapered = design.taper.at(across) * design.taper.at(up)
+  design.taper.at(across) * design.taper.at(up) * full
+}
+
+// Returns 0 for an element that the cutoff or the weighting switches off.
+fn untapered(design: Design, element: Element) -> Strength {
+  claim if is_beyond_horizon(design, element) { result == 0.0 }
+
+  if is_beyond_horizon(design, element) { return 0.0 }
   local = local_beam(element, design.beam)
   gain = design.pattern.gain(local)
   match design.weighting {
-    :taper_only => tapered
-    :matched => tapered * gain
+    :taper_only => 1.0
+    :matched => gain
     :equalize if local.z <= 0.0 or gain <= 0.0 => 0.0
-    :equalize => {
-      // An element's share of the surface is in proportion to the radius of its row.
-      tapered * design.surface.radius_at(element.slant) * min(local.z / gain, max_boost)
-    }
+
+    // An element's share of the surface is in proportion to the radius of its row.
+    :equalize => design.surface.radius_at(element.slant) * min(local.z / gain, max_boost)
   }
 }

@@ -109,20 +109,28 @@ test "amplitudes match a plain model of each weighting" (sketch: Sketch) {
   design = model.mild_design(sketch)
   beam = model.unit(design.beam.azimuth, design.beam.elevation)
   all = excite(design)
-  in_view = all.filter(excited => excited.off_axis <= design.cutoff).map(excited => excited.element)
-  aperture = Aperture.of(in_view, design.beam)
-
-  expected = List.filled_by(all.size, index => {
+  factors = List.filled_by(all.size, index => {
     if all[index].off_axis > design.cutoff { return 0.0 }
     radiator = model.radiator(design, index)
     parts = radiator.parts(beam).map(part => part.round_to(13))  // `local_beam` rounds them too.
     (facing, gain) = (parts.z, model.gain(design, parts))
-    (across, up) = aperture.locate(all[index].element)
-    design.taper.at(across) * design.taper.at(up) * match design.weighting {
+    match design.weighting {
       :taper_only => 1.0
       :matched => gain
       :equalize => if facing > 0.0 { radiator.radius * min(facing / gain, 10.0) } else { 0.0 }
     }
+  })
+
+  var on = List<Element>()
+  for index, excited in all {
+    if factors[index] > 0.0 { on.push(excited.element) }
+  }
+
+  aperture = Aperture.of(on, design.beam)
+  expected = List.filled_by(all.size, index => {
+    if factors[index] == 0.0 { return 0.0 }
+    (across, up) = aperture.locate(all[index].element)
+    design.taper.at(across) * design.taper.at(up) * factors[index]
   })
 
   strongest = expected.max() else panic("a grid isn't empty")
