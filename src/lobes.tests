@@ -91,3 +91,36 @@ test "a mast with no cutoff still has the sidelobes of its taper" {
   lobes = measure(far_field.cut(weights.compute(design), :elevation).coded) else panic("no beam")
   expect lobes.sidelobe_db is some(level) and level < -28.0
 }
+
+test "four panels around a mast have the sidelobes of their taper" {
+  design = Design {
+    ..ring,
+    surface: Surface { radius: 5.0 },
+    grid: Grid { rows: 16, columns: 4, row_spacing: 0.5 },
+    pattern: :isotropic,
+    taper: :taylor(30.0),
+    beam: Direction { azimuth: 10.0, elevation: 20.0 },
+    cutoff: 45.0,
+    attenuator: Attenuator { max_code: 1023 },
+    shifter: PhaseShifter { code_count: 1024 },
+  }
+
+  // One panel is on. It has a mirror image of its beam behind it, so this only looks ahead.
+  levels = far_field.cut(weights.compute(design), :elevation).coded
+  ahead = List.filled_by(levels.size, i => if 700 <= i <= 2500 { levels[i] } else { 0.0 })
+  lobes = measure(ahead) else panic("no beam")
+  expect lobes.sidelobe_db is some(level) and level < -29.0
+}
+
+test "a wide, shallow ring that's steered upward has the sidelobes of its taper" {
+  design = Design {
+    ..ring,
+    surface: Surface { radius: 33.0 },
+    grid: Grid { rows: 2, columns: 420, row_spacing: 0.5 },
+    taper: :taylor(35.0),
+    beam: Direction { azimuth: 3.0, elevation: 30.0 },
+  }
+
+  lobes = measure(far_field.cut(weights.compute(design), :azimuth).coded) else panic("no beam")
+  expect lobes.sidelobe_db is some(level) and level < -33.0
+}
