@@ -1,4 +1,7 @@
-import ./samples { Sketch }
+import math { pi }
+import ./design { Design }
+import ./excitation
+import ./samples { Sketch, ring }
 import ./surface { Grid, Surface }
 
 test "seen from above, each column of a cylinder still spans the aperture's height" {
@@ -7,6 +10,75 @@ test "seen from above, each column of a cylinder still spans the aperture's heig
   aperture = Aperture.of(elements, Direction { azimuth: 0.0, elevation: 40.0 })
   for element in elements {
     expect aperture.locate(element).1.is_near(0.4 * F64(element.row - 2), 0.1)
+  }
+}
+
+fn facing_within(design: Design, degrees: F64) -> List<Element> {
+  surface.place(design.surface, design.grid)
+    .filter(element => excitation.off_axis(element, design.beam) < degrees)
+}
+
+test "on any cylinder, only an element's row decides how far up it is" (sketch: Sketch) {
+  var design = Sketch { ..sketch, half_angle: 0 }.design()
+  design.grid.columns *= each(1, 7, 60)
+  elements = facing_within(design, 90.0)
+
+  // A staggered column that's alone is shorter, since it has just the odd rows or the even ones.
+  if elements.all(element => element.row % 2 == elements[0].row % 2) and sketch.rows > 1 { return }
+
+  aperture = Aperture.of(elements, design.beam)
+  for element in elements {
+    expected = F64(2 * element.row + 1) / F64(design.grid.rows) - 1.0
+    expect aperture.locate(element).1.is_near(expected, 1e-6)
+  }
+}
+
+// Returns heights at which an upright line meets the elements' part of a cone, as a beam at azimuth
+// 0 sees it. It tries rings from the bottom edge to the top one, and azimuths out to the side edge.
+fn scan_cone(design: Design, elements: [Element], x: F64) -> List<F64> {
+  (grid, lean) = (design.grid, design.surface.half_angle.to_radians())
+  (bottom, length) = (-grid.row_spacing / 2.0, F64(grid.rows) * grid.row_spacing)
+  last = elements.map(element => element.azimuth).max() else panic("some face the beam")
+  reach = last.to_radians() + pi / F64(grid.columns)
+
+  var crossings = List<(F64, F64)>()  // Each is an azimuth, and a distance up the surface.
+  for step in 0..=100 {
+    share = F64(step) / 100.0
+    slant = bottom + share * length
+    nearer = (x.abs() / (design.surface.radius - slant * lean.sin())).asin()
+    crossings.append([(nearer, slant), (pi - nearer, slant)])
+
+    radius = x.abs() / (share * reach).sin()
+    crossings.push((share * reach, (design.surface.radius - radius) / lean.sin()))
+  }
+
+  elevation = design.beam.elevation.to_radians()
+  crossings
+    .filter(((around, slant)) => around <= reach and bottom <= slant <= bottom + length)
+    .map(((around, slant)) => {
+      radius = design.surface.radius - slant * lean.sin()
+      slant * lean.cos() * elevation.cos() - radius * around.cos() * elevation.sin()
+    })
+}
+
+test "on a cone, an element is placed between the outline's edges above and below it" {
+  design = Design {
+    ..ring,
+    surface: Surface { radius: 6.0, half_angle: each(20.0, 60.0) },
+    grid: Grid { rows: each(2, 7), columns: each(24, 90), row_spacing: 0.5 },
+    beam: Direction { azimuth: 0.0, elevation: each(-20.0, 0.0, 45.0, 80.0, 90.0) },
+  }
+
+  elements = facing_within(design, 80.0)
+  if elements.is_empty() { return }
+  aperture = Aperture.of(elements, design.beam)
+  elevation = design.beam.elevation.to_radians()
+  for element in elements {
+    at = element.position
+    heights = scan_cone(design, elements, at.y).sorted()
+    (low, high) = (heights[0], heights[heights.size - 1])
+    expected = 2.0 * (at.z * elevation.cos() - at.x * elevation.sin() - low) / (high - low) - 1.0
+    expect aperture.locate(element).1.is_near(expected, 0.005)
   }
 }
 
