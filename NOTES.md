@@ -8,6 +8,9 @@
   counts delay needs `(count - code) mod count`.
 - **Are formulas enough for the element pattern?** The spec doesn't say what form it takes. A
   measured pattern can't be loaded from a file.
+- **Should a cone have a round taper?** The taper runs across and up, so a curved or hollow aperture
+  misses a Taylor taper's sidelobes. With `taylor:30`, a 20° cone gets about -24 dB from the side
+  and -17 dB along its axis, where a ring's elements also get unequal codes.
 
 ## Rules that must always hold
 1. An element that faces further from the beam than the horizon cutoff gets attenuator code zero,
@@ -31,8 +34,8 @@
 - The strongest element gets the maximum code. A tie between two codes goes to the higher one.
 - Phases are relative to the point on the axis at row 0. An inactive element still has its phase code.
 - The taper spans the elements that the cutoff and the weighting leave on, and half a spacing beyond
-  them. Its height is taken strip by strip. A curved or hollow aperture won't always reach a Taylor
-  taper's sidelobes.
+  them. Its height is that of their outline as the beam sees it, straight above and below each
+  element.
 - `equalize` boosts an element by at most 20 dB, and switches off one that's 90 degrees or more from
   the beam, whatever the cutoff.
 - A `cos` pattern is silent at exactly 90 degrees from its boresight, even `cos:0`.

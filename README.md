@@ -17,8 +17,8 @@ The first of those prints:
     elements: 768
     active: 312
     inactive: 456 (456 beyond the horizon, 0 too weak)
-    azimuth cut: beamwidth 6.70°, peak offset 0.00°, highest sidelobe -27.9 dB
-    elevation cut: beamwidth 10.91°, peak offset -0.21°, highest sidelobe -28.9 dB
+    azimuth cut: beamwidth 6.72°, peak offset 0.00°, highest sidelobe -28.3 dB
+    elevation cut: beamwidth 10.96°, peak offset -0.21°, highest sidelobe -29.0 dB
 
 It saves three files in the `--out` folder:
 

@@ -1,70 +1,125 @@
 // The outline of some elements as it's seen from the beam, which is what a taper is laid over.
 //
 // From above or below, a cylinder's outline is a curved band. A taper over the box around it would
-// be cut short in every column, which raises the sidelobes by as much as 11 dB. So the outline is
-// sliced into upright strips, and each strip is tapered over its own height.
-import vectors
+// be cut short in every column, which raises the sidelobes by as much as 11 dB. So each element is
+// tapered over the outline's height on the upright line through that element.
 import extra/space
-import ./surface { Direction, Element }
+import ./design { Design }
+import ./surface { Element }
+import ./svg { Point }
+import ./tiles { Tile }
 
-// It's odd, so that an element in the middle isn't on the line between two strips.
-const strip_count = 255
+data Span { low: F64, high: F64 }
 
-type Bounds = space.Bounds<F64>
+fn Span.around(values: [F64]) -> Span {
+  require not values.is_empty()
 
-// The boxes are in the beam's frame, where x is across and y is up.
-pub type Aperture { to_beam: space.Mat3<F64>, whole: Bounds, strips: List<Bounds> }
-  where strips.size == strip_count
+  var span = Span { low: values[0], high: values[0] }
+  for value in values { span.include(value) }
+  span
+}
 
-pub fn Aperture.of(elements: [Element], beam: Direction) -> Aperture {
-  to_beam = beam.frame().transpose()
-  footprints = elements.map(element => footprint(to_beam, element))
+fn Span.include(edit self, value: F64) {
+  @low = min(@low, value)
+  @high = max(@high, value)
+}
+
+// A piece of the outline, as a polygon.
+data Piece { corners: List<Point>, across: Span }
+
+// It's in the beam's frame, where x is across and y is up. A distance that's no more than `noise`
+// is rounding error.
+pub type Aperture { to_beam: space.Mat3<F64>, across: Span, pieces: List<Piece>, noise: F64 }
+
+// The elements are in the order of their rows.
+pub fn Aperture.of(design: Design, elements: [Element]) -> Aperture {
+  to_beam = design.beam.frame().transpose()
   var whole = space.Bounds.empty<F64>()
-  for box in footprints { whole = whole.union(box) }
+  for element in elements { whole = whole.union(footprint(to_beam, element)) }
 
-  var strips = List.filled(strip_count, space.Bounds.empty<F64>())
-  for box in footprints {
-    for index in strip_at(whole, box.low.x)..=strip_at(whole, box.high.x) {
-      strips[index] = strips[index].union(box)
+  var pieces = List<Piece>()
+  for _, column in elements.group_by(element => element.azimuth.bits()) {
+    for tile in column_tiles(design, column) {
+      corners = tile.outline(
+        (azimuth, slant) => to_beam.apply(design.surface.point_at(azimuth, slant)).xy(),
+        step: 1.0,
+      )
+      pieces.push(Piece { across: Span.around(corners.map(corner => corner.x)), corners })
     }
   }
 
-  Aperture { to_beam, whole, strips }
+  Aperture {
+    to_beam,
+    across: Span { low: whole.low.x, high: whole.high.x },
+    pieces,
+    noise: 2e-12 * (whole.size().length() + whole.center().length()),
+  }
 }
 
 // Returns how far across and how far up the aperture one of its elements is, each from -1 to 1.
 pub fn Aperture.locate(self, element: Element) -> (F64, F64) {
-  center = @to_beam.apply(element.position)
-  strip = @strips[strip_at(@whole, center.x)]
-  (position_in(@whole, 0, center.x), position_in(strip, 1, center.y))
+  center = @to_beam.apply(element.position).xy()
+  (@position_in(@across, center.x), @position_in(@height_through(center), center.y))
 }
 
 // The box around an element's whole share of the surface. With only its center, a taper that ends
 // at 0 would waste the outermost elements.
-fn footprint(to_beam: space.Mat3<F64>, element: Element) -> Bounds {
+fn footprint(to_beam: space.Mat3<F64>, element: Element) -> space.Bounds<F64> {
   center = to_beam.apply(element.position)
   axes = to_beam.times(element.frame)
   reach = (axes.x.abs() * element.width + axes.y.abs() * element.height) / 2.0
   space.Bounds { low: center - reach, high: center + reach }
 }
 
-// Strips are counted from the middle, so that mirrored elements get mirrored strips.
-fn strip_at(whole: Bounds, x: F64) -> Int {
-  middle = strip_count / 2
-  offset = (position_in(whole, 0, x) * F64(middle)).round_to(6).round()
-  middle + (offset.to_int(-middle, middle) else panic("the aperture holds its elements"))
+// Returns a column's share of the surface. It's split down the middle, so that its outline has
+// corners straight above and below the elements.
+fn column_tiles(design: Design, column: [Element]) -> List<Tile> {
+  (first, last) = (column[0], column[column.size - 1])
+  whole = Tile { ..Tile.of(design, first), top: Tile.of(design, last).top }
+  halves = [Tile { ..whole, to: first.azimuth }, Tile { ..whole, from: first.azimuth }]
+
+  // A wide column can wrap out of sight, where it would seem to be taller. So it keeps to the side
+  // that its elements are on, unless they're edge-on.
+  beam = design.beam
+  facing = first.frame.z.dot(beam.frame().z).round_to(13)
+  reach = tiles.visible_reach(design.surface, beam)
+  halves.flat_map(half => {
+    if facing > 0.0 {
+      half.within(beam.azimuth, reach)
+    } else if facing < 0.0 {
+      half.within(beam.azimuth + 180.0, 180.0 - reach)
+    } else {
+      [half]
+    }
+  })
 }
 
-// Returns where a coordinate is on one axis of a box, from -1 to 1.
-fn position_in(box: Bounds, axis: vectors.Axis, coordinate: F64) -> F64 {
-  size = box.size().component(axis)
+// Returns the part of the upright line through a point that's between the outline's edges.
+fn Aperture.height_through(self, point: Point) -> Span {
+  var height = Span { low: point.y, high: point.y }
+  for piece in @pieces {
+    if point.x < piece.across.low - @noise or point.x > piece.across.high + @noise { continue }
+    for index, corner in piece.corners {
+      next = piece.corners[(index + 1) % piece.corners.size]
+      (here, there) = (corner.x - point.x, next.x - point.x)
+      if here.abs() <= @noise { height.include(corner.y) }
+      if here * there < 0.0 {
+        height.include((corner.y * there - next.y * here) / (there - here))
+      }
+    }
+  }
+
+  height
+}
+
+// Returns where a coordinate is in a span, from -1 to 1.
+fn Aperture.position_in(self, span: Span, coordinate: F64) -> F64 {
+  size = span.high - span.low
 
   // Seen exactly edge-on, an aperture has no width, and what's left of it is rounding error.
-  if size <= 2e-12 * (box.size().length() + box.center().length()) { return 0.0 }
+  if size <= @noise { return 0.0 }
 
-  // This measures from the edges, since the center of a narrow box that's far from the origin is
+  // This measures from the edges, since the center of a narrow span that's far from the origin is
   // rounded by enough to put an element on the rim outside it, where a taper is negative.
-  (from_low, to_high) =
-    (coordinate - box.low.component(axis), box.high.component(axis) - coordinate)
-  ((from_low - to_high) / size).round_to(12)
+  (((coordinate - span.low) - (span.high - coordinate)) / size).round_to(12)
 }

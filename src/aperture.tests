@@ -2,14 +2,19 @@ import math { pi }
 import ./design { Design }
 import ./excitation
 import ./samples { Sketch, ring }
-import ./surface { Grid, Surface }
+import ./surface { Direction, Grid, Surface }
+
+fn seen_from(beam: Direction, shape: Surface, grid: Grid) -> (List<Element>, Aperture) {
+  elements = surface.place(shape, grid)
+  (elements, Aperture.of(Design { ..ring, surface: shape, grid, beam }, elements))
+}
 
 test "seen from above, each column of a cylinder still spans the aperture's height" {
   grid = Grid { rows: 5, columns: 61, row_spacing: 0.5, arc: 120.0 }
-  elements = surface.place(Surface { radius: 4.0 }, grid)
-  aperture = Aperture.of(elements, Direction { azimuth: 0.0, elevation: 40.0 })
+  beam = Direction { azimuth: 0.0, elevation: 40.0 }
+  (elements, aperture) = seen_from(beam, Surface { radius: 4.0 }, grid)
   for element in elements {
-    expect aperture.locate(element).1.is_near(0.4 * F64(element.row - 2), 0.1)
+    expect aperture.locate(element).1.is_near(0.4 * F64(element.row - 2), 1e-9)
   }
 }
 
@@ -26,7 +31,7 @@ test "on any cylinder, only an element's row decides how far up it is" (sketch: 
   // A staggered column that's alone is shorter, since it has just the odd rows or the even ones.
   if elements.all(element => element.row % 2 == elements[0].row % 2) and sketch.rows > 1 { return }
 
-  aperture = Aperture.of(elements, design.beam)
+  aperture = Aperture.of(design, elements)
   for element in elements {
     expected = F64(2 * element.row + 1) / F64(design.grid.rows) - 1.0
     expect aperture.locate(element).1.is_near(expected, 1e-6)
@@ -71,7 +76,7 @@ test "on a cone, an element is placed between the outline's edges above and belo
 
   elements = facing_within(design, 80.0)
   if elements.is_empty() { return }
-  aperture = Aperture.of(elements, design.beam)
+  aperture = Aperture.of(design, elements)
   elevation = design.beam.elevation.to_radians()
   for element in elements {
     at = element.position
@@ -85,7 +90,7 @@ test "on a cone, an element is placed between the outline's edges above and belo
 test "every element is inside the aperture" (sketch: Sketch) {
   design = sketch.design()
   elements = surface.place(design.surface, design.grid)
-  aperture = Aperture.of(elements, design.beam)
+  aperture = Aperture.of(design, elements)
   for element in elements {
     (across, up) = aperture.locate(element)
     expect across.abs() <= 1.0 and up.abs() <= 1.0
@@ -94,14 +99,14 @@ test "every element is inside the aperture" (sketch: Sketch) {
 
 test "an edge-on element is exactly on the rim" {
   grid = Grid { rows: 1, columns: 7, row_spacing: 0.01, arc: 120.0 }
-  elements = surface.place(Surface { radius: 0.1 }, grid)
-  aperture = Aperture.of(elements, Direction { azimuth: 270.0, elevation: 0.0 })
+  beam = Direction { azimuth: 270.0, elevation: 0.0 }
+  (elements, aperture) = seen_from(beam, Surface { radius: 0.1 }, grid)
   expect aperture.locate(elements[3]) == (1.0, 0.0)
 }
 
 test "a sliver of a cylinder that's seen from the side still holds its elements" {
   grid = Grid { rows: 1, columns: each(3, 5), row_spacing: 0.5, arc: each(3.0, 1.0, 0.1, 0.001) }
-  elements = surface.place(Surface { radius: each(0.1, 0.3, 1.0) }, grid)
-  aperture = Aperture.of(elements, Direction { azimuth: 90.0, elevation: 0.0 })
+  beam = Direction { azimuth: 90.0, elevation: 0.0 }
+  (elements, aperture) = seen_from(beam, Surface { radius: each(0.1, 0.3, 1.0) }, grid)
   expect aperture.locate(elements[grid.columns / 2]) == (-1.0, 0.0)
 }

@@ -64,7 +64,7 @@ pub fn excite(design: Design) -> List<Excitation> {
 
   elements = surface.place(design.surface, design.grid)
   in_use = elements.filter(element => untapered(design, element) > 0.0)
-  aperture = Aperture.of(in_use, design.beam)
+  aperture = Aperture.of(design, in_use)
   amplitudes = normalize(elements.map(element => strength(design, aperture, element)))
 
   List.filled_by(elements.size, index => {

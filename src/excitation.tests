@@ -126,7 +126,7 @@ test "amplitudes match a plain model of each weighting" (sketch: Sketch) {
     if factors[index] > 0.0 { on.push(excited.element) }
   }
 
-  aperture = Aperture.of(on, design.beam)
+  aperture = Aperture.of(design, on)
   expected = List.filled_by(all.size, index => {
     if factors[index] == 0.0 { return 0.0 }
     (across, up) = aperture.locate(all[index].element)

@@ -35,11 +35,13 @@ pub fn visible_reach(surface: Surface, viewer: Direction) -> F64 {
   if cosine <= -1.0 { 180.0 } else if cosine >= 1.0 { 0.0 } else { cosine.acos().to_degrees() }
 }
 
-// Returns the tile's corners, with more points along its curved edges. `project` takes an azimuth
-// and a distance up the surface.
-pub fn Tile.outline(self, project: fn(F64, F64) -> Point) -> List<Point> {
-  steps = 1 + (((@to - @from) / 8.0).to_int() else panic("a tile is at most a turn wide"))
-  azimuths = List.filled_by(steps + 1, i => @from + (@to - @from) * F64(i) / F64(steps))
+// Returns the tile's corners, with points along its curved edges that are at most `step` degrees
+// apart. `project` takes an azimuth and a distance up the surface.
+pub fn Tile.outline(self, project: fn(F64, F64) -> Point, step: F64 = 8.0) -> List<Point> {
+  steps = 1 + (((@to - @from) / step).to_int() else panic("a tile is at most a turn wide"))
+
+  // Weighing both ends gives mirrored tiles exactly mirrored points.
+  azimuths = List.filled_by(steps + 1, i => (@from * F64(steps - i) + @to * F64(i)) / F64(steps))
   azimuths.map(azimuth => project(azimuth, @bottom))
     + azimuths.reversed().map(azimuth => project(azimuth, @top))
 }

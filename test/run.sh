@@ -50,8 +50,8 @@ diff - summary <<END
 elements: 768
 active: 312
 inactive: 456 (456 beyond the horizon, 0 too weak)
-azimuth cut: beamwidth 6.70°, peak offset 0.00°, highest sidelobe -27.9 dB
-elevation cut: beamwidth 10.91°, peak offset -0.21°, highest sidelobe -28.9 dB
+azimuth cut: beamwidth 6.72°, peak offset 0.00°, highest sidelobe -28.3 dB
+elevation cut: beamwidth 10.96°, peak offset -0.21°, highest sidelobe -29.0 dB
 END
 
 # A summary that can't be printed is a failure.
