@@ -5,8 +5,7 @@
 // tapered over the outline's height on the upright line through that element.
 import extra/space
 import ./design { Design }
-import ./surface { Element }
-import ./svg { Point }
+import ./surface { Element, Point }
 import ./tiles { Tile }
 
 data Span { low: F64, high: F64 }

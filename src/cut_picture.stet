@@ -5,7 +5,8 @@ import ./design { Design }
 import ./far_field { Cut, Plane, sample_angle }
 import ./lobes
 import ./report
-import ./svg { Area, Point, label, pixels }
+import ./surface { Point }
+import ./svg { Area, label, pixels }
 
 const coded_color = "#1459b8"
 const exact_color = "#f2a03d"

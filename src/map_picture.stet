@@ -6,9 +6,9 @@ import markup
 import math { tau }
 import vectors
 import ./design { Design }
-import ./surface { Direction, Vector }
-import ./svg { Area, Point, label, pixels }
-import ./tiles { Fit, Tile }
+import ./surface { Direction, Point, Vector }
+import ./svg { Area, Fit, label, pixels }
+import ./tiles { Tile }
 import ./weights { Weight, WeightTable }
 
 const beyond_horizon_color = "#e3e6eb"

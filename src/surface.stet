@@ -5,6 +5,7 @@ import vectors { vec3 }
 import extra/space
 
 pub type Vector = vectors.Vec3<F64>
+pub type Point = vectors.Vec2<F64>
 
 // No sum or product of a few such lengths can overflow or underflow.
 pub type Meters = F64 where 1e-9 <= it <= 1e9, "has to be from 1e-9 to 1e9"

@@ -1,10 +1,10 @@
 // What the two pictures have in common.
 import markup
-import vectors
+import vectors { vec2 }
+import extra/space
 import ./design { Design }
 import ./report
-
-pub type Point = vectors.Vec2<F64>
+import ./surface { Point }
 
 // A rectangle of the picture, in pixels from its top left.
 pub data Area { left: F64, top: F64, width: F64, height: F64 }
@@ -47,4 +47,27 @@ pub fn document(title: Str, design: Design, height: F64, body: [Html]) -> Text {
 
     """
   page.xml()
+}
+
+// Maps meters, with y up, to pixels.
+pub data Fit { center: Point, pixel_center: Point, pixels_per_meter: F64 }
+
+// Centers the outlines in the area, as large as they go without being stretched.
+pub fn Fit.of(outlines: [List<Point>], area: Area) -> Fit {
+  var bounds = space.Bounds.empty<F64>()
+  for outline in outlines {
+    for point in outline { bounds = bounds.expand_to_point(vectors.Vec3.of(point, 0.0)) }
+  }
+
+  meters_per_pixel = max(bounds.size().x / area.width, bounds.size().y / area.height)
+  Fit {
+    center: bounds.center().xy(),
+    pixel_center: vec2(area.left + area.width / 2.0, area.top + area.height / 2.0),
+    pixels_per_meter: vectors.reciprocal(meters_per_pixel) else 1.0,  // Any scale fits a point.
+  }
+}
+
+pub fn Fit.to_pixels(self, point: Point) -> Point {
+  offset = (point - @center) * @pixels_per_meter
+  @pixel_center + vec2(offset.x, -offset.y)
 }

@@ -1,6 +1,6 @@
 // Reads a picture back, so that tests can check what a viewer would see.
 import vectors { vec2 }
-import ./svg { Point }
+import ./surface { Point }
 
 // An opening tag's name and attributes, and the first text after it.
 pub data Tag { source: Text, text: Text }

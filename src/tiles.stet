@@ -1,9 +1,7 @@
-// The geometry of the element map, in which each element is drawn as its share of the surface.
+// Each element's share of the surface, which the map draws and the aperture's outline is made of.
 import vectors { vec2 }
-import extra/space
 import ./design { Design }
-import ./surface { Direction, Element, Surface }
-import ./svg { Area, Point }
+import ./surface { Direction, Element, Point, Surface }
 
 // A piece of the surface, between two azimuths and two distances up it.
 pub data Tile { from: F64, to: F64, bottom: F64, top: F64 }
@@ -57,27 +55,4 @@ pub fn unroll(surface: Surface, azimuth: F64, slant: F64) -> Point {
 
 fn sinc(x: F64) -> F64 {
   if x == 0.0 { 1.0 } else { x.sin() / x }
-}
-
-// Maps meters, with y up, to pixels.
-pub data Fit { center: Point, pixel_center: Point, pixels_per_meter: F64 }
-
-// Centers the outlines in the area, as large as they go without being stretched.
-pub fn Fit.of(outlines: [List<Point>], area: Area) -> Fit {
-  var bounds = space.Bounds.empty<F64>()
-  for outline in outlines {
-    for point in outline { bounds = bounds.expand_to_point(vectors.Vec3.of(point, 0.0)) }
-  }
-
-  meters_per_pixel = max(bounds.size().x / area.width, bounds.size().y / area.height)
-  Fit {
-    center: bounds.center().xy(),
-    pixel_center: vec2(area.left + area.width / 2.0, area.top + area.height / 2.0),
-    pixels_per_meter: vectors.reciprocal(meters_per_pixel) else 1.0,  // Any scale fits a point.
-  }
-}
-
-pub fn Fit.to_pixels(self, point: Point) -> Point {
-  offset = (point - @center) * @pixels_per_meter
-  @pixel_center + vec2(offset.x, -offset.y)
 }

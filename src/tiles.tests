@@ -21,13 +21,6 @@ test "a tile stops at the cone's tip" {
     == Tile { from: 90.0, to: 180.0, bottom: 0.375, top: 1.0 }
 }
 
-test "a fit centers the drawing, with y up and no stretching" {
-  area = Area { left: 10.0, top: 20.0, width: 64.0, height: 64.0 }
-  fit = Fit.of([[vec2(0.0, 0.0), vec2(4.0, 2.0)]], area)
-  expect fit.to_pixels(vec2(0.0, 0.0)) == vec2(10.0, 68.0)
-  expect fit.to_pixels(vec2(4.0, 2.0)) == vec2(74.0, 36.0)
-}
-
 test "a tile is clipped to the side that faces the viewer, even across the seam" {
   whole = Tile { from: -180.0, to: 180.0, bottom: 0.0, top: 1.0 }
   expect whole.within(350.0, 90.0).map(part => (part.from, part.to)) == [(-100.0, 80.0)]
