@@ -124,3 +124,18 @@ test "a wide, shallow ring that's steered upward has the sidelobes of its taper"
   lobes = measure(far_field.cut(weights.compute(design), :azimuth).coded) else panic("no beam")
   expect lobes.sidelobe_db is some(level) and level < -33.0
 }
+
+test "a ring that's stronger to its sides than along its axis has sidelobes" {
+  design = Design {
+    ..ring,
+    surface: Surface { radius: 1.0, half_angle: 15.0 },
+    pattern: :cosine(2.0, 2.0),
+    beam: Direction { azimuth: 0.0, elevation: 90.0 },
+    cutoff: 75.0,
+  }
+
+  levels = far_field.cut(weights.compute(design), :elevation).coded
+  strongest_db = decibels((levels.max() else panic("a cut isn't empty")) / levels[1800])
+  expect strongest_db > 3.0
+  expect measure(levels)?.sidelobe_db is some(level) and level.is_near(strongest_db, 1e-9)
+}
