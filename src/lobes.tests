@@ -33,6 +33,26 @@ test "a lone lobe has no sidelobes" {
   expect lobes.sidelobe_db is none
 }
 
+type Offset = Int where -30 <= it <= 30
+
+test "nothing is stronger than the beam and its sidelobe admit" (a: Offset, b: Offset, gain: u8) {
+  levels = List.filled_by(3600, index => {
+    angle = sample_angle(index, 3600)
+    bump(angle, 0.0) + F64(gain) / 32.0 * bump(angle, F64(a)) + bump(angle, F64(b)) / 2.0
+  })
+
+  lobes = measure(levels) else panic("it has one")
+  peak = levels[1800 + ((lobes.peak_offset * 10.0).round().to_int() else panic("it's an angle"))]
+  admitted_db = max(lobes.sidelobe_db else 0.0, 0.0)
+  expect decibels((levels.max() else panic("it isn't empty")) / peak) <= admitted_db + 0.05
+}
+
+test "a broad lobe that's finely sampled isn't its own sidelobe" {
+  count = 400_000
+  levels = List.filled_by(count, i => max((sample_angle(i, count) - 20.0).to_radians().cos(), 0.0))
+  expect measure(levels) is some(lobes) and lobes.sidelobe_db is none
+}
+
 test "a flat or silent pattern has no main lobe" {
   expect measured(angle => 1.0 + 1e-15 * angle.sin()) is none
   expect measured(_ => 0.0) is none
