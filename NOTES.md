@@ -42,7 +42,8 @@
 - If no element is active, the table of zeros is still saved, the cuts say "no beam" and the exit
   code is 0. They also say that of a pattern that never falls to half power.
 - The main lobe is the one that holds the steering direction, so a higher grating lobe is reported
-  as a sidelobe above 0 dB. Beamwidths are between the half-power points.
+  as a sidelobe above 0 dB. Beamwidths are between the half-power points. A second peak between
+  those is a sidelobe only if it's more than 0.05 dB higher than the beam's.
 - A cone whose top row is at or past its tip is refused. Elements that overlap aren't.
 - So that the arithmetic holds, lengths are from 1e-9 to 1e9 m, codes fit in 32 bits, and the surface
   is at most 100,000 wavelengths across. The number of elements is limited only by memory.

@@ -4,6 +4,9 @@ import ./far_field { sample_angle }
 // A rise of less than this share of the pattern's peak is rounding error.
 const noise = 1e-9
 
+// A sample can be this far below its lobe's peak, so a smaller difference between lobes is a tie.
+const sampling_error_db = 0.05
+
 pub data Lobes {
   peak_offset: F64,   // from the steering direction to the main lobe's peak, in degrees
   width: F64,         // between the half-power points, in degrees
@@ -15,7 +18,8 @@ pub fn decibels(field_ratio: F64) -> F64 { 20.0 * field_ratio.log10() }
 // The main lobe is the one that holds the steering direction, even if a grating lobe is higher.
 // Returns none if the pattern never falls to half of that lobe's power.
 pub fn measure(levels: [F64]) -> Lobes? {
-  circle = Circle { levels, tolerance: noise * (try levels.max()) }
+  strongest = try levels.max()
+  circle = Circle { levels, tolerance: noise * strongest }
   top = circle.climb(levels.size / 2)
   (left_half, left_null) = try circle.descend(top, -1)
   (right_half, right_null) = try circle.descend(top, 1)
@@ -23,6 +27,9 @@ pub fn measure(levels: [F64]) -> Lobes? {
   outside = (top + right_null + 1, top - left_null + levels.size)
   var highest: F64? = none
   for index in outside.0..outside.1 { highest = max(highest else 0.0, circle.at(index)) }
+
+  // A ripple between the half-power points is part of the main lobe, unless it's the higher one.
+  if decibels(strongest / circle.at(top)) > sampling_error_db { highest = strongest }
 
   step = 360.0 / F64(levels.size)
   Lobes {
