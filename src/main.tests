@@ -143,6 +143,15 @@ test "the summary describes the beam, or says that there's none" with scenarios 
   })
 }
 
+const one_ring = "cylinder --radius 1 --rows 1 --row-spacing 0.5 --frequency 0.3 --out out"
+
+test "a cutoff of a seventh of a turn takes in three of seven columns" with scenarios {
+  with_tool(() => {
+    result = run_command("{one_ring} --columns 7 --cutoff 51.42857142857143")
+    expect result.stdout.lines()[1] == "active: 3"
+  })
+}
+
 table Mistake      | arguments: Str                | message: Str {
   flat             | "--radius 0"                  | "--radius"
   no_rows          | "--rows 0"                    | "has to be at least 1"
