@@ -152,6 +152,20 @@ test "a cutoff of a seventh of a turn takes in three of seven columns" with scen
   })
 }
 
+test "on any ring, a column is on at its own angle and off just short of it" with scenarios {
+  columns = each(5..=13)
+  column = each(columns / 2 + 1..columns)
+  angle = 360.0 * (F64(column) + 0.5) / F64(columns) - 180.0
+  (cutoff, is_beyond) = each((angle, false), (angle - 2e-9, true))
+  with_tool(() => {
+    _ = run_command("{one_ring} --columns {columns} --cutoff {cutoff}")
+    lines = saved("weights.csv").lines()[1..]
+    for index in [column, columns - 1 - column] {
+      expect lines[index].contains("beyond_horizon") == is_beyond
+    }
+  })
+}
+
 table Mistake      | arguments: Str                | message: Str {
   flat             | "--radius 0"                  | "--radius"
   no_rows          | "--rows 0"                    | "has to be at least 1"
