@@ -24,8 +24,8 @@
    step, to within half a phase code.
 
 ## Other rules
-- An element that's exactly at the cutoff stays on. Its angle is first rounded to 1e-9 degrees, so
-  that mirrored elements are treated alike.
+- An element that's exactly at the cutoff stays on. Its angle and the cutoff are first rounded to
+  1e-9 degrees, so that mirrored elements are treated alike.
 - An element within the horizon whose amplitude rounds to code 0 is inactive too, as "too weak". With
   `--attenuator-step`, that's one that's more than half a step below code 1.
 - Amplitudes are rounded to 1e-12 of the strongest, so an element that's more than 246 dB down is too

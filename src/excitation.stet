@@ -28,7 +28,8 @@ fn local_beam(element: Element, beam: Direction) -> Vector {
 
 // Returns the angle from the element's boresight to the beam, in degrees.
 pub fn off_axis(element: Element, beam: Direction) -> F64 {
-  space.angle_between(local_beam(element, beam), vec3(0.0, 0.0, 1.0)).to_degrees().round_to(9)
+  radians = space.angle_between(local_beam(element, beam), vec3(0.0, 0.0, 1.0))
+  surface.round_angle(radians.to_degrees())
 }
 
 fn is_beyond_horizon(design: Design, element: Element) -> Bool {

@@ -66,7 +66,7 @@ pub fn Options.design(self) -> Design {
     taper: @taper,
     weighting: @weighting,
     beam: Direction { azimuth: @azimuth, elevation: @elevation },
-    cutoff: @cutoff,
+    cutoff: surface.round_angle(@cutoff),  // as each element's angle is
     attenuator: Attenuator { max_code: @attenuator_max, step_db: @attenuator_step },
     shifter: PhaseShifter { code_count: @phase_codes },
   }

@@ -16,6 +16,9 @@ pub type HalfAngle = F64 where 0.0 <= it <= 90.0, "has to be from 0 to 90"
 pub type Azimuth = F64 where -360.0 <= it <= 360.0, "has to be from -360 to 360"
 pub type Elevation = F64 where -90.0 <= it <= 90.0, "has to be from -90 to 90"
 
+// Two angles that should be equal are, once they've both been through this.
+pub fn round_angle(degrees: F64) -> F64 { degrees.round_to(9) }
+
 // Azimuth runs from +x toward +y, and elevation from the xy plane toward +z.
 pub data Direction { azimuth: Azimuth, elevation: Elevation }
 
