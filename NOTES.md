@@ -35,7 +35,7 @@
 - Phases are relative to the point on the axis at row 0. An inactive element still has its phase code.
 - The taper spans the elements that the cutoff and the weighting leave on, and half a spacing beyond
   them. Its height is that of their outline as the beam sees it, straight above and below each
-  element.
+  element. If every element is edge-on to the beam, it's the height of the element's own column.
 - `equalize` boosts an element by at most 20 dB, and switches off one that's 90 degrees or more from
   the beam, whatever the cutoff.
 - A `cos` pattern is silent at exactly 90 degrees from its boresight, even `cos:0`.

@@ -26,9 +26,15 @@ fn Span.include(edit self, value: F64) {
 // A piece of the outline, as a polygon.
 data Piece { corners: List<Point>, across: Span }
 
-// It's in the beam's frame, where x is across and y is up. A distance that's no more than `noise`
-// is rounding error.
-pub type Aperture { to_beam: space.Mat3<F64>, across: Span, pieces: List<Piece>, noise: F64 }
+// It's in the beam's frame, where x is across and y is up.
+pub type Aperture {
+  design: Design,
+  to_beam: space.Mat3<F64>,
+  across: Span,
+  pieces: List<Piece>,
+  has_area: Bool,  // false if every element is edge-on
+  noise: F64,      // the longest distance that's only rounding error
+}
 
 // The elements are in the order of their rows.
 pub fn Aperture.of(design: Design, elements: [Element]) -> Aperture {
@@ -48,9 +54,11 @@ pub fn Aperture.of(design: Design, elements: [Element]) -> Aperture {
   }
 
   Aperture {
+    design,
     to_beam,
     across: Span { low: whole.low.x, high: whole.high.x },
     pieces,
+    has_area: elements.any(element => facing(design, element) != 0.0),
     noise: 2e-12 * (whole.size().length() + whole.center().length()),
   }
 }
@@ -58,7 +66,15 @@ pub fn Aperture.of(design: Design, elements: [Element]) -> Aperture {
 // Returns how far across and how far up the aperture one of its elements is, each from -1 to 1.
 pub fn Aperture.locate(self, element: Element) -> (F64, F64) {
   center = @to_beam.apply(element.position).xy()
-  (@position_in(@across, center.x), @position_in(@height_through(center), center.y))
+
+  // Without an area, every element would be on the rim, where a taper can silence them all.
+  height = if @has_area { @height_through(center) } else { @column_height(element) }
+  (@position_in(@across, center.x), @position_in(height, center.y))
+}
+
+// The cosine of the angle from an element's boresight to the beam.
+fn facing(design: Design, element: Element) -> F64 {
+  element.frame.z.dot(design.beam.frame().z).round_to(13)
 }
 
 // The box around an element's whole share of the surface. With only its center, a taper that ends
@@ -79,13 +95,12 @@ fn column_tiles(design: Design, column: [Element]) -> List<Tile> {
 
   // A wide column can wrap out of sight, where it would seem to be taller. So it keeps to the side
   // that its elements are on, unless they're edge-on.
-  beam = design.beam
-  facing = first.frame.z.dot(beam.frame().z).round_to(13)
+  (beam, cosine) = (design.beam, facing(design, first))
   reach = tiles.visible_reach(design.surface, beam)
   halves.flat_map(half => {
-    if facing > 0.0 {
+    if cosine > 0.0 {
       half.within(beam.azimuth, reach)
-    } else if facing < 0.0 {
+    } else if cosine < 0.0 {
       half.within(beam.azimuth + 180.0, 180.0 - reach)
     } else {
       [half]
@@ -109,6 +124,12 @@ fn Aperture.height_through(self, point: Point) -> Span {
   }
 
   height
+}
+
+// Returns the heights that an element's column runs between.
+fn Aperture.column_height(self, element: Element) -> Span {
+  ends = [-element.height / 2.0, @design.grid.length() + element.height / 2.0]
+  Span.around(ends.map(slant => @to_beam.apply(@design.surface.point_at(element.azimuth, slant)).y))
 }
 
 // Returns where a coordinate is in a span, from -1 to 1.

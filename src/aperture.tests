@@ -38,9 +38,9 @@ test "on any cylinder, only an element's row decides how far up it is" (sketch: 
   }
 }
 
-test "a lone wide column that faces away from the beam is tapered over its own height" {
+test "a lone wide column that faces away or is edge-on is tapered over its own height" {
   grid = Grid { rows: 5, columns: 1, row_spacing: 0.5 }
-  beam = Direction { azimuth: each(100.0, 180.0, -135.0), elevation: 30.0 }
+  beam = Direction { azimuth: each(90.0, 100.0, 180.0, -135.0), elevation: 30.0 }
   (elements, aperture) = seen_from(beam, Surface { radius: 4.0 }, grid)
   expect elements.map(element => aperture.locate(element).1) == [-0.8, -0.4, 0.0, 0.4, 0.8]
 }

@@ -60,6 +60,19 @@ test "an aperture that's edge-on is tapered along its length" {
   expect amplitudes(edge_on) == [0.5, 1.0, 0.5]
 }
 
+test "a mast that's steered along its axis isn't silenced by a taper" {
+  end_fire = Design {
+    ..ring,
+    pattern: :isotropic,
+    beam: Direction { azimuth: 0.0, elevation: each(90.0, -90.0) },
+    cutoff: 90.0,
+    taper: :hann,
+    weighting: :matched,
+  }
+
+  expect amplitudes(end_fire).all(amplitude => amplitude > 0.0)
+}
+
 test "elements that are off don't change the others, whatever switched them off" (sketch: Sketch) {
   // A higher exponent could make an element that's on look as if it's off.
   design = Design { ..sketch.design(), pattern: each(:isotropic, :cardioid, :cosine(1.0, 0.5)) }
