@@ -11,6 +11,18 @@
 - **Should a cone have a round taper?** The taper runs across and up, so a curved or hollow aperture
   misses a Taylor taper's sidelobes. With `taylor:30`, a 20° cone gets about -24 dB from the side
   and -17 dB along its axis, where a ring's elements also get unequal codes.
+- **Should elements that face away count in the taper?** They do if they're on, which takes a cutoff
+  over 90 and either `taper-only`, or `matched` with a pattern that radiates backward. On a mast
+  that's steered 30° up, `taylor:30` then gets as little as -12 dB.
+- **Should the phases correct for the element pattern's pull?** They line the signals up in the
+  steering direction, but the peak leans toward where the elements face. With `cos:4`, a 13° beam
+  that's steered 60° up peaks 9° low. The summary gives this as the peak offset.
+- **Should a design with no active element be an error?** It saves a table of zeros over the last
+  one, and exits with 0. A 10° nose cone that's steered along its axis does so at the default cutoff.
+- **Should elements that can't fit be refused?** No element size is given, so 48 columns on a ring of
+  2 mm radius are accepted.
+- **Do the three files have to change together?** A run that fails or is killed can leave new pictures
+  beside the old table, and the table doesn't say which design it's for.
 
 ## Rules that must always hold
 1. An element that faces further from the beam than the horizon cutoff gets attenuator code zero,

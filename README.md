@@ -50,8 +50,8 @@ Proved, for every table that the program computes:
 - It lists each row and column of the grid once, row by row. Where that puts an element, and which
   way it faces, is only tested.
 - An element whose computed angle from the beam is over the cutoff gets attenuator code 0, and is
-  counted as beyond the horizon. No other element is counted so. Working out that angle is only
-  tested.
+  counted as beyond the horizon. No other element is counted so. Working out that angle, and
+  rounding it and the cutoff to 1e-9 degrees, is only tested.
 - Every amplitude is from 0 to 1, and every attenuator code from 0 to the maximum. The strongest
   element gets the maximum, unless every amplitude is 0. Which amplitude an element within the
   horizon should have, and so that it's on at all, is only tested.
@@ -63,7 +63,8 @@ Proved, for every table that the program computes:
   turns.
 - Toward the beam, every element's signal arrives in step to within half a phase code, plus a
   millionth of a code and 1e-15 of its unwrapped phase for rounding. That goes by the computed
-  position, beam direction and wavelength, which are only tested.
+  position, beam direction and wavelength, which are only tested. The pattern's peak can still be
+  off that direction, and the summary says by how much.
 - The summary's counts are the table's: the active count is the number of nonzero attenuator codes,
   and the rest are inactive. That the command prints this summary, and saves the same table as CSV,
   is only tested.
@@ -76,7 +77,8 @@ Only tested:
 
 - The positions, orientations, element patterns, weightings and cuts, by hand and against a plain
   model in textbook trigonometry.
-- The tapers, against their published sidelobes, and how they're laid over the aperture.
+- The tapers, against their published sidelobes, and how they're laid over the aperture, against its
+  true outline.
 - The beamwidths and sidelobes, on patterns whose answers are known.
 - The CSV and the pictures, by reading them back.
 - The command line and the saving of files, with a failing disk and with two runs at once.
