@@ -1,39 +1,21 @@
 # Notes
 
 ## Open questions
-- **Which way do attenuator codes run?** The spec gives code zero to an element that's off, so a
-  larger code is taken to mean a stronger signal, and the maximum is full power. A part that counts
-  attenuation upward needs its codes mapped.
-- **Which way do phase codes run?** A larger code is taken to advance the phase. A shifter that
-  counts delay needs `(count - code) mod count`.
-- **Are formulas enough for the element pattern?** The spec doesn't say what form it takes. A
-  measured pattern can't be loaded from a file.
-- **Should a cone have a round taper?** The taper runs across and up, so a curved or hollow aperture
-  misses a Taylor taper's sidelobes. With `taylor:30`, a 20° cone gets about -24 dB from the side
-  and -17 dB along its axis, where a ring's elements also get unequal codes.
-- **Should elements that face away count in the taper?** They do if they're on, which takes a cutoff
-  over 90 and either `taper-only`, or `matched` with a pattern that radiates backward. On a mast
-  that's steered 30° up, `taylor:30` then gets as little as -12 dB.
-- **Should the phases correct for the element pattern's pull?** They line the signals up in the
-  steering direction, but the peak leans toward where the elements face. With `cos:4`, a 13° beam
-  that's steered 60° up peaks 9° low. The summary gives this as the peak offset.
-- **Should a design with no active element be an error?** It saves a table of zeros over the last
-  one, and exits with 0. A 10° nose cone that's steered along its axis does so at the default cutoff.
-- **Should elements that can't fit be refused?** No element size is given, so 48 columns on a ring of
-  2 mm radius are accepted.
-- **Do the three files have to change together?** A run that fails or is killed can leave new pictures
-  beside the old table, and the table doesn't say which design it's for.
+None.
 
 ## Rules that must always hold
 1. An element that faces further from the beam than the horizon cutoff gets attenuator code zero,
-   and is counted as inactive.
+   and is counted as inactive. No calibration switches it on.
 2. No attenuator code is below zero or above the hardware's maximum.
-3. Quantizing never gives a weaker element a higher attenuator code than a stronger one.
+3. Quantizing never gives a weaker drive a higher attenuator code than a stronger one. Without a
+   calibration, an element's drive is its amplitude.
 4. Every phase code is at least zero and less than the code count. It's wrapped with integers only,
    and wrapping only ever takes off whole turns.
 5. The reported number of active elements is the number of nonzero attenuator codes in the table.
 6. The beam points where I steered it: in that direction, every active element's signal arrives in
-   step, to within half a phase code.
+   step through its measured channel, to within half a phase code.
+7. A dead channel is never on.
+8. A file of perfect channels gives the same table as no file.
 
 ## Other rules
 - An element that's exactly at the cutoff stays on. Its angle and the cutoff are first rounded to
@@ -43,7 +25,7 @@
 - Amplitudes are rounded to 1e-12 of the strongest, so an element that's more than 246 dB down is too
   weak on any attenuator. So is one whose gain toward the beam is too small for a float, unless the
   weighting is `taper-only`.
-- The strongest element gets the maximum code. A tie between two codes goes to the higher one.
+- The strongest drive gets the maximum code. A tie between two codes goes to the higher one.
 - Phases are relative to the point on the axis at row 0. An inactive element still has its phase code.
 - The taper spans the elements that the cutoff and the weighting leave on, and half a spacing beyond
   them. Its height is that of their outline as the beam sees it, straight above and below each
@@ -60,4 +42,22 @@
 - So that the arithmetic holds, lengths are from 1e-9 to 1e9 m, codes fit in 32 bits, and the surface
   is at most 100,000 wavelengths across. The number of elements is limited only by memory.
 - Each file is replaced whole, and weights.csv last. A run that fails can leave new pictures beside
-  the old table.
+  the old table, and the table doesn't say which design it's for.
+- The phases don't correct for the element pattern, which pulls the peak toward where the elements
+  face. With `cos:4`, a 13° beam that's steered 60° up peaks 9° low.
+- An element's pattern is one of the formulas. A measured one can't be loaded.
+
+With `--calibration`:
+- A channel that isn't listed has 0 dB, so it's limited if the median is more than
+  `--max-correction` above that.
+- A channel's distance below the median and `--max-correction` are rounded to 1e-9 dB before they're
+  compared, so that -7.1 is exactly 6 below -1.1.
+- Drives are rounded to 1e-12 of the strongest, as amplitudes are. No calibration switches on an
+  element whose amplitude is 0, but it can lift one that was too weak for code 1.
+- A channel that's far above the median can be left "too weak" for code 1. It still counts toward
+  `beam`, which is measured before quantizing.
+- A channel that's beyond the horizon still counts toward the median, and has its phase corrected.
+- The header and `dead` are in lower case. A field may be in double quotes, but can't hold a comma.
+  Rows and columns are whole numbers, counted from 0 as in weights.csv.
+- Blank lines may come before the header. A file with nothing else is refused at line 1.
+- The options are checked before the file is read.
