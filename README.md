@@ -44,6 +44,14 @@ columns are centered on +x. Azimuth runs from +x toward +y, and elevation toward
 | `--attenuator-max` | The code for full amplitude. Code 0 is off. Codes are linear in amplitude, or `--attenuator-step` dB apart |
 | `--phase-codes` | How many codes make a turn. Code k advances the phase by k/count of a turn |
 
+**A taper's sidelobes aren't guaranteed,** so check the summary. Two kinds of design can miss them:
+
+- **Cones.** The taper runs across and up, and a cone's aperture is curved or hollow. With
+  `taylor:30`, a 20° cone gets about -24 dB from the side and -17 dB along its axis.
+- **Elements that are on but face away** from the beam, since they still count in the taper. That
+  takes a cutoff over 90 and either `taper-only`, or `matched` with a pattern that radiates
+  backward. On a mast that's steered 30° up, `taylor:30` then gets as little as -12 dB.
+
 ## What's proved, and what's tested
 Proved, for every table that the program computes:
 
