@@ -1,7 +1,8 @@
 // All that the engineer gives.
+import ./calibration { Calibration, Channel }
 import ./hardware { Attenuator, PhaseShifter }
 import ./pattern { ElementPattern }
-import ./surface { Direction, Grid, Surface }
+import ./surface { Direction, Element, Grid, Surface }
 import ./taper { Taper }
 
 const light_meters_per_ns = 0.299792458
@@ -32,6 +33,7 @@ pub data Design {
   cutoff: Cutoff,
   attenuator: Attenuator,
   shifter: PhaseShifter,
+  calibration: Calibration? = none,
 }
 
 pub table Problem | message: LogLine {
@@ -41,6 +43,12 @@ pub table Problem | message: LogLine {
 
 // In meters.
 pub fn Design.wavelength(self) -> F64 { light_meters_per_ns / @frequency }
+
+// Without a calibration, every channel is taken to be perfect.
+pub fn Design.channel(self, element: Element) -> Channel {
+  measured = @calibration else return calibration.perfect
+  measured.channel(element.row, element.column)
+}
 
 // Returns the reason that the design has no weights, if there is one.
 pub fn Design.problem(self) -> Problem? {

@@ -2,6 +2,7 @@
 import vectors { vec3 }
 import extra/space
 import ./aperture { Aperture }
+import ./calibration { Channel }
 import ./design { Design }
 import ./surface { Direction, Element, Vector }
 
@@ -16,8 +17,8 @@ type Strength = F64 where it >= 0.0 and it.is_finite()
 pub data Excitation {
   element: Element,
   off_axis: F64,   // the angle from its boresight to the beam, in degrees
-  amplitude: F64,  // from 0 to 1, relative to the strongest element
-  turns: F64,      // its phase advance relative to the origin, which isn't wrapped
+  amplitude: F64,  // its drive, from 0 to 1, relative to the strongest
+  turns: F64,      // the phase advance to give its channel, which isn't wrapped
 }
 
 // Regular grids are full of ties, such as two mirrored elements that are exactly at the cutoff. The
@@ -42,6 +43,11 @@ pub spec fn head_start(design: Design, element: Element) -> F64 {
   element.position.dot(design.beam.frame().z) / design.wavelength()
 }
 
+// How many turns early an element's signal gets there through its channel, with no phase shift.
+pub spec fn lead(design: Design, element: Element) -> F64 {
+  head_start(design, element) + design.channel(element).turns
+}
+
 // Returns an excitation for each element, row by row.
 pub fn excite(design: Design) -> List<Excitation> {
   claim result.size == design.grid.rows * design.grid.columns
@@ -55,8 +61,10 @@ pub fn excite(design: Design) -> List<Excitation> {
   }
 
   claim every excited in result {
-    identical(excited.turns, -head_start(design, excited.element))
+    if design.channel(excited.element).is_dead { excited.amplitude == 0.0 }
   }
+
+  claim every excited in result { identical(excited.turns, -lead(design, excited.element)) }
 
   // Unless every element is silent, the amplitudes are scaled so that the strongest is 1.
   claim every excited in result { 0.0 <= excited.amplitude <= 1.0 }
@@ -67,16 +75,27 @@ pub fn excite(design: Design) -> List<Excitation> {
   in_use = elements.filter(element => untapered(design, element) > 0.0)
   aperture = Aperture.of(design, in_use)
   amplitudes = normalize(elements.map(element => strength(design, aperture, element)))
+  drives = normalize(List.filled_by(elements.size, index => {
+    drive(amplitudes[index], design.channel(elements[index]))
+  }))
 
   List.filled_by(elements.size, index => {
     element = elements[index]
+    nearer = element.position.dot(design.beam.frame().z) / design.wavelength()
     Excitation {
       element,
       off_axis: off_axis(element, design.beam),
-      amplitude: amplitudes[index],
-      turns: -(element.position.dot(design.beam.frame().z) / design.wavelength()),
+      amplitude: drives[index],
+      turns: -(nearer + design.channel(element).turns),
     }
   })
+}
+
+// Returns what a channel has to be given, for it to put out an amplitude.
+fn drive(amplitude: F64, channel: Channel) -> Strength {
+  claim if amplitude == 0.0 or channel.is_dead { result == 0.0 }
+
+  if channel.is_dead { 0.0 } else { amplitude / channel.assumed_gain }
 }
 
 // Scales the strengths so that the largest is 1, unless they're all 0.

@@ -1,8 +1,9 @@
 // A plain model of the array in textbook trigonometry. It uses none of the program's frames or
 // patterns, so that a slip in those can't be in both.
 import vectors { vec3 }
+import ./calibration { Reading }
 import ./design { Design }
-import ./samples { Sketch }
+import ./samples { Sketch, Survey }
 import ./surface { Vector }
 
 // A sketch whose exponents are mild enough that two ways of rounding give the same pattern.
@@ -52,3 +53,32 @@ pub fn gain(design: Design, parts: Vector) -> F64 {
     }
   }
 }
+
+// A working channel. Its gains are in dB from the median.
+pub data Measured { gain_db: F64, corrected_db: F64, degrees: F64 }
+
+// Returns each channel of the table, or none for one that's dead.
+pub fn channels(design: Design, survey: Survey) -> List<Measured?> {
+  readings = List.filled_by(design.grid.rows * design.grid.columns, index => {
+    listed = if survey.readings.is_empty() {
+      none
+    } else {
+      survey.readings[index % survey.readings.size]
+    }
+
+    listed else Reading.working(0.0, 0.0)
+  })
+
+  var middle =
+    readings.filter_map(reading => if reading is :working(db, _) { F64(db) } else { none })
+  middle.sort_by(db => db)
+  while middle.size > 2 { middle = copy middle[1..middle.size - 1] }
+
+  readings.map(reading => {
+    :working(db, degrees) = reading else return none
+    gain_db = db - middle.sum() / F64(middle.size)
+    Measured { gain_db, corrected_db: max(gain_db, -survey.max_correction), degrees }
+  })
+}
+
+pub fn from_db(db: F64) -> F64 { (db * F64(10.0).ln() / 20.0).exp() }

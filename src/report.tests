@@ -1,6 +1,7 @@
+import ./calibration { CorrectionDb, GainDb, Reading }
 import ./far_field { sample_angle }
 import ./hardware { Attenuator }
-import ./samples { Sketch, ring }
+import ./samples { Extreme, Sketch, calibrated, ring }
 import ./surface { Direction, Grid, Surface }
 
 test "the summary tells the elements beyond the horizon from those that are too weak" {
@@ -47,6 +48,21 @@ test "each line of the CSV reads back as its element's weight" (sketch: Sketch) 
     turns_apart = number(degrees) / 360.0 - exact.turns
     expect 0.0 <= number(degrees) < 360.0
     expect turns_apart.is_near(turns_apart.round(), 5.01e-4 / 360.0)
+  }
+}
+
+test "perfect channels give the same table as no calibration" (
+  sketch: Sketch,
+  extreme: Extreme,
+  gain: GainDb,
+  max_correction: CorrectionDb,
+) {
+  design =
+    each(sketch.design(), Design { ..extreme.design(wavelengths: 100_000.0), calibration: none })
+  expected = table_csv(weights.compute(design))
+  perfect: List<List<Reading?>> = [[], [:working(0.0, 0.0), none], [:working(gain, -0.0)]]
+  for readings in perfect {
+    expect table_csv(weights.compute(calibrated(design, readings, max_correction))) == expected
   }
 }
 

@@ -1,4 +1,5 @@
 // Designs that several modules' tests share.
+import ./calibration { Calibration, CorrectionDb, Reading, Readings }
 import ./design { Design, Weighting }
 import ./hardware { Attenuator, PhaseShifter }
 import ./pattern { ElementPattern }
@@ -66,15 +67,39 @@ pub fn Sketch.design(self) -> Design {
   }
 }
 
+// Gives a design's channels these readings, row by row, and repeats them until the grid is full.
+// A channel whose reading is none isn't listed.
+pub fn calibrated(
+  design: Design,
+  readings: [Reading?],
+  max_correction: CorrectionDb = 6.0,
+) -> Design {
+  grid = design.grid
+  var listed: Readings = Map()
+  for index in 0..grid.rows * grid.columns {
+    if not readings.is_empty() and readings[index % readings.size] is some(reading) {
+      listed[(index / grid.columns, index % grid.columns)] = reading
+    }
+  }
+
+  Design { ..design, calibration: Calibration(grid, listed, max_correction) }
+}
+
+// A calibration for a test to generate.
+pub data Survey { readings: List<Reading?>, max_correction: CorrectionDb }
+
+pub fn Survey.of(self, design: Design) -> Design { calibrated(design, @readings, @max_correction) }
+
 // A design with few elements, and any other values that the options accept. The frequency is
 // lowered until the surface is at most `wavelengths` across, and a cone's rows stop short of its
 // tip.
-pub data Extreme { any_design: Design, rows: Few, columns: Few }
+pub data Extreme { any_design: Design, rows: Few, columns: Few, survey: Survey }
 
 pub fn Extreme.design(self, wavelengths: F64) -> Design {
   var design = @any_design
   design.grid = Grid { ..design.grid, rows: @rows, columns: @columns }
   while design.problem() == :past_the_tip { design.grid.rows -= 1 }
+  if design.calibration is not none { design = @survey.of(design) }  // This one fits the grid.
 
   size = design.grid.length().hypot(2.0 * design.surface.radius)
   Design { ..design, frequency: min(design.frequency, 0.29979 * wavelengths / size) }

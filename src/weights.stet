@@ -43,6 +43,11 @@ pub type WeightTable { pub readonly design: Design, pub readonly weights: List<W
     }
   }
 
+  // A dead channel is never on.
+  claim every weight in @weights {
+    if @design.channel(weight.exact.element).is_dead { weight.attenuator_code == 0 }
+  }
+
   // The hardware is never given a code that it doesn't have.
   claim every weight in @weights { 0 <= weight.attenuator_code <= @design.attenuator.max_code }
   claim every weight in @weights { 0 <= weight.phase_code < @design.shifter.code_count }
@@ -59,9 +64,10 @@ pub type WeightTable { pub readonly design: Design, pub readonly weights: List<W
     }
   }
 
-  // Toward the beam, every signal arrives in step: its phase code takes off its head start.
+  // Toward the beam, every signal arrives in step: its phase code takes off its head start, and
+  // its channel's phase.
   claim every weight in @weights {
-    @design.shifter.gives(weight.phase_code, -excitation.head_start(@design, weight.exact.element))
+    @design.shifter.gives(weight.phase_code, -excitation.lead(@design, weight.exact.element))
   }
 
 pub fn compute(design: Design) -> WeightTable {

@@ -1,5 +1,7 @@
+import ./calibration { Reading }
 import ./hardware { Attenuator }
-import ./samples { Extreme, Sketch, ring }
+import ./model
+import ./samples { Extreme, Sketch, Survey, calibrated, ring }
 
 test "a ring's codes, worked out by hand" {
   weights = compute(Design { ..ring, weighting: :matched }).weights[3..10]
@@ -50,4 +52,56 @@ test "any design that's accepted gets a table" (extreme: Extreme) {
   design = extreme.design(wavelengths: 100_000.0)
   expect design.problem() is none
   expect compute(design).weights.size == design.grid.rows * design.grid.columns
+}
+
+test "a calibrated ring's codes, worked out by hand" {
+  readings: List<Reading?> = [
+    :working(-20.0, 90.0),
+    :working(6.0, -405.0),
+    :dead,
+    :working(-3.0, 0.0),
+    none,
+    none,
+  ]
+  weights =
+    compute(calibrated(ring, [none, none, none, none] + readings + [none, none])).weights[4..9]
+
+  // The first is limited to a boost of 6 dB, so the others are 12, 3 and 6 dB below it.
+  expect weights.map(weight => weight.attenuator_code) == [63, 16, 0, 45, 32]
+
+  // With no calibration, these are 32, 9, 0, 9 and 32.
+  expect weights.map(weight => weight.phase_code) == [16, 17, 0, 9, 32]
+}
+
+test "a drive is the uncalibrated amplitude over its channel's gain" (
+  sketch: Sketch,
+  survey: Survey,
+) {
+  design = sketch.design()
+  (plain, channels) = (compute(design).weights, model.channels(design, survey))
+  drives = List.filled_by(plain.size, index => {
+    channel = channels[index] else return 0.0
+    plain[index].exact.amplitude / model.from_db(channel.corrected_db)
+  })
+
+  strongest = drives.max() else panic("a grid isn't empty")
+  for index, weight in compute(survey.of(design)).weights {
+    expected = if strongest > 0.0 { drives[index] / strongest } else { 0.0 }
+    expect weight.exact.amplitude.is_near(expected, 1e-9)
+    if drives[index] == 0.0 { expect weight.attenuator_code == 0 }
+    if channels[index] is none { expect weight.phase_code == plain[index].phase_code }
+  }
+}
+
+test "through its channel, every signal arrives in step" (sketch: Sketch, survey: Survey) {
+  design = survey.of(sketch.design())
+  beam = model.unit(design.beam.azimuth, design.beam.elevation)
+  (channels, count) = (model.channels(design, survey), F64(design.shifter.code_count))
+  for index, weight in compute(design).weights {
+    channel = channels[index] else continue
+    turns = model.radiator(design, index).position.dot(beam) / 0.0299792458
+      + channel.degrees / 360.0
+      + F64(weight.phase_code) / count
+    expect (turns - turns.round()).abs() <= 0.500001 / count + 1e-13
+  }
 }
