@@ -13,6 +13,7 @@ import ./weights { Weight, WeightTable }
 
 const beyond_horizon_color = "#e3e6eb"
 const too_weak_color = "#9aa3b0"
+const dead_color = "#000000"
 const inside_color = "#f3f4f7"
 
 table Layer  | title: Str {
@@ -55,6 +56,7 @@ fn Layer.fill(self, design: Design, weight: Weight) -> Text {
     :active => @color(design, code)
     :beyond_horizon => beyond_horizon_color
     :too_weak => too_weak_color
+    :dead => dead_color
   }
 }
 
@@ -218,13 +220,22 @@ fn color_bar(design: Design, layer: Layer, left: F64, top: F64) -> Html {
 
 fn counts_key(table: WeightTable) -> Html {
   counts = table.counts()
-  Html.join([
-    label(760.0, 39.0, "{counts.active} of {table.weights.size} active", :end),
-    swatch(790.0, 29.0, 12.0, beyond_horizon_color),
-    label(808.0, 39.0, "{counts.beyond_horizon} beyond the horizon"),
-    swatch(1010.0, 29.0, 12.0, too_weak_color),
-    label(1028.0, 39.0, "{counts.too_weak} too weak"),
-  ])
+  is_calibrated = table.design.calibration is not none
+  left = if is_calibrated { 640.0 } else { 790.0 }
+  var parts: List<Html> = [
+    label(left - 30.0, 39.0, "{counts.active} of {table.weights.size} active", :end),
+    key_entry(left, beyond_horizon_color, "{counts.beyond_horizon} beyond the horizon"),
+    key_entry(left + 220.0, too_weak_color, "{counts.too_weak} too weak"),
+  ]
+  if is_calibrated {
+    parts.push(key_entry(left + 370.0, dead_color, "{counts.dead} dead"))
+  }
+
+  Html.join(parts)
+}
+
+fn key_entry(left: F64, fill: Str, text: Str) -> Html {
+  "{swatch(left, 29.0, 12.0, fill)}{label(left + 18.0, 39.0, text)}"
 }
 
 fn swatch(left: F64, top: F64, width: F64, fill: Str) -> Html {

@@ -1,5 +1,5 @@
 import ./hardware { Attenuator, PhaseShifter }
-import ./samples { Extreme, Sketch, ring }
+import ./samples { Extreme, Sketch, calibrated, ring }
 import ./svg_reader { Tag, is_well_nested, key_color, tags }
 
 test "a tile names its element's codes, and is gray if it's off" {
@@ -37,6 +37,29 @@ test "the key counts each kind of inactive element, in the color of its tiles" {
       .map(fill => if fill == beyond { "-" } else if fill == weak { "w" } else { "#" })
       .join("")
     == "----w###w---"
+}
+
+test "dead elements within the horizon have a count and a color of their own" {
+  picture = draw(weights.compute(calibrated(ring, [:dead, :working(60.0, 0.0), none, none])))
+  expect is_well_nested(picture) and picture.contains(">2 of 12 active<")
+
+  layer = section(picture, each("Attenuator codes", "Phase codes"))
+  (solid, unrolled) = views(layer)
+  key = ["7 beyond the horizon", "1 too weak", "2 dead"].map(words => key_color(picture, words))
+  marks = unrolled.map(tile => if key.find(tile.attribute("fill")) is some(at) {
+    "-wx"[at..at + 1]
+  } else {
+    "#"
+  })
+
+  expect marks.join("") == "----xw##x---"
+  expect solid.any(tile => tile.text.contains("column 4:") and tile.attribute("fill") == key[2])
+  expect not tags(layer, "rect").any(band => band.attribute("fill") == key[2])
+}
+
+test "the key only counts dead elements if there's a calibration" {
+  expect draw(weights.compute(calibrated(ring, []))).contains(">0 dead<")
+  expect not draw(weights.compute(ring)).contains("dead")
 }
 
 test "an active tile has its code's color on the bar, in both views" (sketch: Sketch) {

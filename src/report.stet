@@ -42,19 +42,22 @@ spec fn count_lines(table: WeightTable) -> [u8] {
   on = table.weights.count(weight => weight.attenuator_code != 0)
   off = table.weights.size - on
   beyond = table.weights.count(weight => weight.status(table.design) == :beyond_horizon)
+  dead = table.weights.count(weight => weight.status(table.design) == :dead)
   "elements: {table.weights.size}\nactive: {on}\n".bytes
-    + "inactive: {off} ({beyond} beyond the horizon, {off - beyond} too weak)\n".bytes
+    + "inactive: {off} ({beyond} beyond the horizon, {off - beyond - dead} too weak".bytes
+    + if table.design.calibration is none { ")\n".bytes } else { ", {dead} dead)\n".bytes }
 }
 
 pub fn summary(table: WeightTable, cuts: [Cut]) -> Text {
   claim result.starts_with(count_lines(table))
 
   counts = table.counts()
-  inactive = counts.beyond_horizon + counts.too_weak
+  inactive = counts.beyond_horizon + counts.too_weak + counts.dead
+  dead = if table.design.calibration is none { "" } else { ", {counts.dead} dead" }
   var text = """
     elements: {table.weights.size}
     active: {counts.active}
-    inactive: {inactive} ({counts.beyond_horizon} beyond the horizon, {counts.too_weak} too weak)
+    inactive: {inactive} ({counts.beyond_horizon} beyond the horizon, {counts.too_weak} too weak{dead})
 
     """
   for cut in cuts { text.add("{cut.plane.name} cut: {describe_lobes(cut)}\n") }

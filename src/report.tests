@@ -10,6 +10,14 @@ test "the summary tells the elements beyond the horizon from those that are too 
     == "elements: 12\nactive: 3\ninactive: 9 (7 beyond the horizon, 2 too weak)\n"
 }
 
+test "with a calibration, the summary and the table say which elements are dead" {
+  table = weights.compute(calibrated(ring, [:dead, :working(60.0, 0.0), none, none]))
+  expect summary(table, []).lines()[2] == "inactive: 10 (7 beyond the horizon, 1 too weak, 2 dead)"
+  expect table_csv(table).lines()[5].starts_with("0,4,0,32,dead,0.000000,180.000,60.000,")
+  expect summary(weights.compute(calibrated(ring, [])), []).lines()[2]
+    == "inactive: 7 (7 beyond the horizon, 0 too weak, 0 dead)"
+}
+
 // A main lobe whose field falls by a tenth with each degree, and a sidelobe at 90 degrees.
 fn two_lobes(center: F64, sidelobe: F64) -> List<F64> {
   List.filled_by(360, index => {

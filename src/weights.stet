@@ -6,8 +6,9 @@ import ./surface
 
 pub data Weight { exact: Excitation, attenuator_code: Int, phase_code: Int }
 
-// `too_weak` is for an element within the horizon whose amplitude rounds to code 0.
-pub type Status = active | beyond_horizon | too_weak
+// `too_weak` and `dead` are for elements within the horizon. One that's too weak has a working
+// channel, but its drive rounds to code 0.
+pub type Status = active | beyond_horizon | too_weak | dead
 
 pub fn Weight.status(self, design: Design) -> Status {
   claim (result == :active) == (@attenuator_code != 0)
@@ -16,6 +17,8 @@ pub fn Weight.status(self, design: Design) -> Status {
     :active
   } else if @exact.off_axis > design.cutoff {
     :beyond_horizon
+  } else if design.channel(@exact.element).is_dead {
+    :dead
   } else {
     :too_weak
   }
@@ -46,6 +49,13 @@ pub type WeightTable { pub readonly design: Design, pub readonly weights: List<W
   // A dead channel is never on.
   claim every weight in @weights {
     if @design.channel(weight.exact.element).is_dead { weight.attenuator_code == 0 }
+  }
+
+  // Those within the horizon are counted as dead, and no other element is.
+  claim every weight in @weights {
+    (weight.status(@design) == :dead)
+      == (@design.channel(weight.exact.element).is_dead
+        and not excitation.off_axis(weight.exact.element, @design.beam) > @design.cutoff)
   }
 
   // The hardware is never given a code that it doesn't have.
@@ -99,19 +109,21 @@ pub fn compute(design: Design) -> WeightTable {
   WeightTable { design, weights }
 }
 
-pub data Counts { active: Int, beyond_horizon: Int, too_weak: Int }
+pub data Counts { active: Int, beyond_horizon: Int, too_weak: Int, dead: Int }
 
 pub fn WeightTable.counts(self) -> Counts {
   claim result.active == @weights.count(weight => weight.attenuator_code != 0)
   claim result.beyond_horizon == @weights.count(weight => weight.status(@design) == :beyond_horizon)
-  claim result.active + result.beyond_horizon + result.too_weak == @weights.size
+  claim result.dead == @weights.count(weight => weight.status(@design) == :dead)
+  claim result.active + result.beyond_horizon + result.too_weak + result.dead == @weights.size
 
-  var counts = Counts { active: 0, beyond_horizon: 0, too_weak: 0 }
+  var counts = Counts { active: 0, beyond_horizon: 0, too_weak: 0, dead: 0 }
   for weight in @weights {
     match weight.status(@design) {
       :active => counts.active += 1
       :beyond_horizon => counts.beyond_horizon += 1
       :too_weak => counts.too_weak += 1
+      :dead => counts.dead += 1
     }
   }
 

@@ -13,7 +13,15 @@ test "a ring's codes, worked out by hand" {
 
 test "an element that rounds to code 0 is counted as inactive" {
   coarse = Design { ..ring, taper: :hann, attenuator: Attenuator { max_code: 3 } }
-  expect compute(coarse).counts() == Counts { active: 3, beyond_horizon: 7, too_weak: 2 }
+  expect compute(coarse).counts() == Counts { active: 3, beyond_horizon: 7, too_weak: 2, dead: 0 }
+}
+
+test "a dead channel is counted as dead, unless it's beyond the horizon" {
+  // Of the five elements in view, the outer two are dead, and one is too strong to need any drive.
+  table = compute(calibrated(ring, [:dead, :working(60.0, 0.0), none, none]))
+  expect table.weights[..9].map(weight => weight.status(table.design))
+    == List.filled(4, Status.beyond_horizon) + [:dead, :too_weak, :active, :active, :dead]
+  expect table.counts() == Counts { active: 2, beyond_horizon: 7, too_weak: 1, dead: 2 }
 }
 
 test "toward the beam, every signal arrives within half a code of in step" (sketch: Sketch) {
