@@ -24,18 +24,24 @@ fn Complex.times(self, other: Complex) -> Complex {
 
 fn Complex.magnitude(self) -> F64 { @re.hypot(@im) }
 
-// An element that radiates, with its weight as the codes give it and as it was before quantizing.
+// An element that radiates, with what its channel puts out from the codes and before quantizing.
 data Source { element: Element, coded: Complex, exact: Complex }
 
 fn sources(table: WeightTable) -> List<Source> {
   design = table.design
-  table.weights.filter(weight => weight.exact.amplitude > 0.0).map(weight => Source {
-    element: weight.exact.element,
-    coded: Complex.polar(
-      design.attenuator.amplitude(weight.attenuator_code),
-      design.shifter.turns(weight.phase_code),
-    ),
-    exact: Complex.polar(weight.exact.amplitude, weight.exact.turns),
+  table.weights.filter(weight => weight.exact.amplitude > 0.0).map(weight => {
+    channel = design.channel(weight.exact.element)
+    Source {
+      element: weight.exact.element,
+      coded: Complex.polar(
+        design.attenuator.amplitude(weight.attenuator_code) * channel.gain,
+        design.shifter.turns(weight.phase_code) + channel.turns,
+      ),
+      exact: Complex.polar(
+        weight.exact.amplitude * channel.gain,
+        weight.exact.turns + channel.turns,
+      ),
+    }
   })
 }
 
@@ -58,7 +64,8 @@ fn field(design: Design, radiating: [Source], toward: Vector) -> (F64, F64) {
 pub type Plane = azimuth | elevation
 
 // The field's magnitude at equal steps around a full circle. The beam is at the middle sample,
-// whose index is half the size. A lone element at full amplitude gives 1 at its boresight.
+// whose index is half the size. A lone element at full amplitude, on a channel of the median gain,
+// gives 1 at its boresight.
 pub data Cut { plane: Plane, coded: List<F64>, exact: List<F64> }
 
 // Returns how far a sample is from the beam, in degrees.

@@ -1,7 +1,7 @@
 import math { pi }
 import ./hardware { Attenuator, PhaseShifter }
 import ./model
-import ./samples { Sketch, ring }
+import ./samples { Sketch, Survey, calibrated, ring }
 import ./surface { Direction, Grid }
 
 test "a steered column has the textbook pattern of a line array" {
@@ -93,5 +93,53 @@ test "a cut matches a plain sum over the table's codes" (sketch: Sketch, plane: 
     }
 
     expect levels[sample].is_near(re.hypot(im), 1e-9)
+  }
+}
+
+test "channels that are fully corrected radiate the uncalibrated pattern" {
+  // The element with the weakest channel is at full drive, so the whole pattern is 5 dB down.
+  measured = calibrated(ring, [:working(-5.0, 100.0), :working(3.0, -700.0), none])
+  plane = each(Plane.all)
+  plain = cut(weights.compute(ring), plane).exact
+  for index, level in cut(weights.compute(measured), plane).exact {
+    expect level.is_near(plain[index] * model.from_db(-5.0), 1e-9)
+  }
+}
+
+test "both curves match a plain sum through the measured channels" (
+  sketch: Sketch,
+  survey: Survey,
+) {
+  design = survey.of(model.mild_design(Sketch { ..sketch, rows: min(sketch.rows, 3) }))
+  (table, channels) = (weights.compute(design), model.channels(design, survey))
+  (azimuth, elevation) = (design.beam.azimuth, design.beam.elevation)
+  pattern = cut(table, :elevation)
+  for is_coded in [true, false] {
+    levels = if is_coded { pattern.coded } else { pattern.exact }
+    for sample in 7..levels.size by 211 {
+      toward = model.unit(azimuth, elevation + 360.0 * F64(sample) / F64(levels.size) - 180.0)
+      var re = 0.0, im = 0.0, scale = 0.0
+      for index, weight in table.weights {
+        channel = channels[index] else continue
+        (drive, shift) = if is_coded {
+          (
+            design.attenuator.amplitude(weight.attenuator_code),
+            design.shifter.turns(weight.phase_code),
+          )
+        } else {
+          (weight.exact.amplitude, weight.exact.turns)
+        }
+
+        radiator = model.radiator(design, index)
+        output = drive * model.from_db(channel.gain_db)
+        size = output * model.gain(design, radiator.parts(toward))
+        turns = radiator.position.dot(toward) / 0.0299792458 + shift + channel.degrees / 360.0
+        re += size * (tau * turns).cos()
+        im += size * (tau * turns).sin()
+        scale += output
+      }
+
+      expect levels[sample].is_near(re.hypot(im), 1e-9 * scale)
+    }
   }
 }
