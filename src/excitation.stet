@@ -16,14 +16,15 @@ type Strength = F64 where it >= 0.0 and it.is_finite()
 
 pub data Excitation {
   element: Element,
-  off_axis: F64,   // the angle from its boresight to the beam, in degrees
-  amplitude: F64,  // its drive, from 0 to 1, relative to the strongest
-  turns: F64,      // the phase advance to give its channel, which isn't wrapped
+  off_axis: F64,      // the angle from its boresight to the beam, in degrees
+  uncalibrated: F64,  // the amplitude that it would get with no calibration
+  amplitude: F64,     // its drive, from 0 to 1, relative to the strongest
+  turns: F64,         // the phase advance to give its channel, which isn't wrapped
 }
 
 // Regular grids are full of ties, such as two mirrored elements that are exactly at the cutoff. The
 // rounding in this module takes off the noise that would settle them differently.
-fn local_beam(element: Element, beam: Direction) -> Vector {
+pub fn local_beam(element: Element, beam: Direction) -> Vector {
   element.to_local(beam.frame().z).map(part => part.round_to(13))
 }
 
@@ -85,6 +86,7 @@ pub fn excite(design: Design) -> List<Excitation> {
     Excitation {
       element,
       off_axis: off_axis(element, design.beam),
+      uncalibrated: amplitudes[index],
       amplitude: drives[index],
       turns: -(nearer + design.channel(element).turns),
     }

@@ -3,6 +3,7 @@ import math { tau }
 import parallel
 import extra/space
 import ./design { Design }
+import ./excitation
 import ./surface { Element, Vector }
 import ./weights { WeightTable }
 
@@ -58,6 +59,21 @@ fn field(design: Design, radiating: [Source], toward: Vector) -> (F64, F64) {
   }
 
   (coded.magnitude(), exact.magnitude())
+}
+
+// Returns the field in the steering direction before quantizing, and then the uncalibrated design's
+// on perfect channels. There the signals are all in step, so their magnitudes add.
+pub fn beam_fields(table: WeightTable) -> (F64, F64) {
+  design = table.design
+  var calibrated = 0.0, ideal = 0.0
+  for weight in table.weights {
+    exact = weight.exact
+    gain = design.pattern.gain(excitation.local_beam(exact.element, design.beam))
+    calibrated += exact.amplitude * design.channel(exact.element).gain * gain
+    ideal += exact.uncalibrated * gain
+  }
+
+  (calibrated, ideal)
 }
 
 // The azimuth cut leaves the beam level, and the elevation cut leaves it toward +z.

@@ -143,3 +143,17 @@ test "both curves match a plain sum through the measured channels" (
     }
   }
 }
+
+test "the beam's fields are the exact pattern's, with and without the calibration" (
+  sketch: Sketch,
+  survey: Survey,
+) {
+  plain = model.mild_design(sketch)
+  (measured, beam) = (survey.of(plain), plain.beam.frame().z)
+  table = weights.compute(measured)
+  radiating = sources(table)
+  (through_channels, ideal) = beam_fields(table)
+  scale = radiating.sum(source => source.exact.magnitude())
+  expect through_channels.is_near(field(measured, radiating, beam).1, 1e-9 * scale)
+  expect ideal.is_near(field(plain, sources(weights.compute(plain)), beam).1, 1e-9)
+}

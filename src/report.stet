@@ -1,4 +1,5 @@
 // The results as text: the weight table as CSV, and a summary for a person.
+import ./calibration { Calibration }
 import ./design { Design }
 import ./far_field { Cut }
 import ./lobes
@@ -61,7 +62,26 @@ pub fn summary(table: WeightTable, cuts: [Cut]) -> Text {
 
     """
   for cut in cuts { text.add("{cut.plane.name} cut: {describe_lobes(cut)}\n") }
+  if table.design.calibration is some(measured) {
+    text.add("calibration: {describe_channels(table, measured)}, {describe_beam(table)}\n")
+  }
+
   text
+}
+
+// These counts take in the elements beyond the horizon.
+fn describe_channels(table: WeightTable, measured: Calibration) -> Text {
+  channels = table.weights.map(weight => table.design.channel(weight.exact.element))
+  dead = channels.count(channel => channel.is_dead)
+  limited = channels.count(channel => channel.is_limited)
+  "{measured.listed.size} listed, {dead} dead, {limited} limited"
+}
+
+fn describe_beam(table: WeightTable) -> Text {
+  // A field can be near the smallest float, so either can underflow alone, and so can their ratio.
+  (calibrated, ideal) = far_field.beam_fields(table)
+  if calibrated == 0.0 or ideal == 0.0 { return "no beam" }
+  "beam {fixed(lobes.decibels(calibrated) - lobes.decibels(ideal), 1)} dB"
 }
 
 // Describes the pattern that the codes give.

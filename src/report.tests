@@ -1,6 +1,7 @@
 import ./calibration { CorrectionDb, GainDb, Reading }
 import ./far_field { sample_angle }
 import ./hardware { Attenuator }
+import ./pattern { ElementPattern }
 import ./samples { Extreme, Sketch, calibrated, ring }
 import ./surface { Direction, Grid, Surface }
 
@@ -16,6 +17,66 @@ test "with a calibration, the summary and the table say which elements are dead"
   expect table_csv(table).lines()[5].starts_with("0,4,0,32,dead,0.000000,180.000,60.000,")
   expect summary(weights.compute(calibrated(ring, [])), []).lines()[2]
     == "inactive: 7 (7 beyond the horizon, 0 too weak, 0 dead)"
+}
+
+fn calibration_line(design: Design) -> Text {
+  summary(weights.compute(design), []).lines().last() else panic("a summary isn't empty")
+}
+
+test "the last line counts over the whole grid, and gives the change in the beam" {
+  (readings, expected): (List<Reading?>, Str) = each(
+    ([], "0 listed, 0 dead, 0 limited, beam 0.0 dB"),
+    ([:working(-0.04, 90.0), none, none], "4 listed, 0 dead, 0 limited, beam 0.0 dB"),
+
+    // The five elements in view give 0.5, 0.866, 1, 0.866 and 0.5, and here the middle one is lost.
+    ([:dead, none, none, none, none, none], "2 listed, 2 dead, 0 limited, beam -2.7 dB"),
+
+    // Here the middle one is 20 dB down, and the others are turned down by 6 dB.
+    (
+      [:working(-20.0, 0.0), none, none, none, none, none],
+      "2 listed, 0 dead, 2 limited, beam -8.1 dB",
+    ),
+    ([:dead], "12 listed, 12 dead, 0 limited, no beam"),
+  )
+  expect calibration_line(calibrated(ring, readings)) == "calibration: {expected}"
+}
+
+test "a beam that's stronger than the median's has no plus sign" {
+  in_view: List<Reading?> =
+    List.filled_by(12, column => if 4 <= column <= 8 { :working(2.0, 0.0) } else { none })
+  expect calibration_line(calibrated(ring, in_view)).ends_with(" limited, beam 2.0 dB")
+}
+
+test "channels that aren't listed count as limited" {
+  expect calibration_line(calibrated(ring, [:working(7.0, 0.0), :working(7.0, 0.0), none]))
+    .starts_with("calibration: 8 listed, 0 dead, 4 limited, ")
+}
+
+test "an element that's on but silent toward the beam gives no beam" {
+  (pattern, turned) =
+    each((ElementPattern.cardioid, 180.0), (ElementPattern.cosine(0.0, 0.0), 90.0))
+  silent = Design {
+    ..ring,
+    surface: Surface { radius: 1.0, half_angle: each(0.0, 20.0, 35.0) },
+    grid: Grid { rows: 1, columns: 1, row_spacing: 0.5 },
+    pattern,
+    weighting: :taper_only,
+    cutoff: 180.0,
+  }
+
+  lean = if turned == 180.0 { -silent.surface.half_angle } else { 0.0 }
+  beam = Direction { azimuth: turned, elevation: lean }
+  expect calibration_line(calibrated(Design { ..silent, beam }, [])).ends_with(" limited, no beam")
+}
+
+test "any calibrated design's last line has only real numbers" (extreme: Extreme) {
+  line = calibration_line(extreme.survey.of(extreme.design(wavelengths: 100_000.0)))
+  (_, some(level)) = line.cut_text(" limited, beam ") else {
+    expect line.ends_with(" limited, no beam")
+    return
+  }
+
+  expect number(level.trim_suffix(" dB")).is_finite() and level != "-0.0 dB"
 }
 
 // A main lobe whose field falls by a tenth with each degree, and a sidelobe at 90 degrees.
