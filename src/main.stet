@@ -1,8 +1,11 @@
 // conformal SHAPE OPTIONS --out FOLDER
 //
-// Exits with 1 if the results can't be saved or printed, and with 2 for a mistake in the options.
+// Exits with 1 if the calibration file can't be read or the results can't be saved or printed, and
+// with 2 for a mistake in the options or in that file.
 import cli
 import io
+import ./calibration { Calibration }
+import ./calibration_file { BadLine }
 import ./cut_picture
 import ./far_field { Plane }
 import ./map_picture
@@ -19,9 +22,20 @@ fn save_all(folder: Path, files: [(Str, Text)]) {
 
 fn main() -> u8 {
   given = cli.read<Options>("conformal") catch e { return cli.report(e) }
-  design = given.design()
+  var design = given.design()
   if design.problem() is some(problem) {
     return cli.report(cli.invalid("conformal", problem.message))
+  }
+
+  if given.calibration is some(file) {
+    listed = calibration_file.read(io.read(file.path()), design.grid) catch e {
+      return match e {
+        io.Error(error) => io.report(1, "conformal: {error}")
+        BadLine(bad) => io.report(2, "conformal: {file}, line {bad.number}: {bad.mistake.message}")
+      }
+    }
+
+    design.calibration = Calibration(design.grid, listed, given.max_correction_db())
   }
 
   table = weights.compute(design)

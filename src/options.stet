@@ -1,5 +1,6 @@
 // The command line.
 import cli
+import ./calibration { CorrectionDb }
 import ./design { Cutoff, Design, Gigahertz, Weighting }
 import ./hardware { Attenuator, CodeCount, MaxCode, PhaseShifter, StepDb }
 import ./pattern { ElementPattern }
@@ -29,10 +30,13 @@ pub data Options {
   attenuator_max: MaxCode = 63,  // the code for full amplitude, where 0 is off
   attenuator_step: StepDb?,  // between codes, if they aren't linear in amplitude
   phase_codes: CodeCount = 64,  // how many codes make a full turn
+  calibration: cli.File?,  // a CSV of measured channels: row,column,gain_db,phase_deg
+  max_correction: CorrectionDb?,  // the most to boost a weak channel by (default 6)
   out: cli.File,  // the folder to save the results in
 }
   where shape == :cone or half_angle is none, "--half-angle is only for a cone",
-    shape == :cylinder or half_angle is not none, "a cone needs --half-angle"
+    shape == :cylinder or half_angle is not none, "a cone needs --half-angle",
+    max_correction is none or calibration is not none, "--max-correction needs --calibration"
 
 pub Options is cli.Cli {
   shape as "SHAPE"
@@ -48,9 +52,14 @@ pub Options is cli.Cli {
   elevation as "--elevation DEGREES"
   cutoff as "--cutoff DEGREES"
   attenuator_step as "--attenuator-step DB"
+  calibration as "--calibration FILE"
+  max_correction as "--max-correction DB"
   out as "-o --out FOLDER"
 }
 
+pub fn Options.max_correction_db(self) -> CorrectionDb { @max_correction else 6.0 }
+
+// The calibration is left out, since it's in a file.
 pub fn Options.design(self) -> Design {
   Design {
     surface: Surface { radius: @radius, half_angle: @half_angle else 0.0 },
