@@ -46,6 +46,11 @@ pub fn Design.wavelength(self) -> F64 { light_meters_per_ns / @frequency }
 
 // Without a calibration, every channel is taken to be perfect.
 pub fn Design.channel(self, element: Element) -> Channel {
+  // The table's claims go by this function, so these tie it to what was listed for the element.
+  spec reading = @calibration?.listed.get((element.row, element.column))
+  claim result.is_dead == (reading is some(:dead))
+  claim result.turns == if reading is some(:working(_, phase)) { phase / 360.0 } else { 0.0 }
+
   measured = @calibration else return calibration.perfect
   measured.channel(element.row, element.column)
 }

@@ -98,7 +98,8 @@ fn command_line(design: Design) -> Text {
   words.filter(word => not word.is_empty()).join(" ")
 }
 
-// The pictures' captions name every option but `--stagger`, so none can be dropped unnoticed.
+// The pictures' captions name each of these options but `--stagger`, so none can be dropped
+// unnoticed.
 test "each option reaches the design, and each result its own file" (sketch: Sketch)
     with scenarios {
   design = Sketch { ..sketch, rows: min(sketch.rows, 3), columns: min(sketch.columns, 4) }.design()

@@ -31,7 +31,7 @@ pub data Options {
   attenuator_step: StepDb?,  // between codes, if they aren't linear in amplitude
   phase_codes: CodeCount = 64,  // how many codes make a full turn
   calibration: cli.File?,  // a CSV of measured channels: row,column,gain_db,phase_deg
-  max_correction: CorrectionDb?,  // the most to boost a weak channel by (default 6)
+  max_correction: CorrectionDb?,  // the most to boost a weak channel by (6 by default)
   out: cli.File,  // the folder to save the results in
 }
   where shape == :cone or half_angle is none, "--half-angle is only for a cone",
