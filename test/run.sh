@@ -54,6 +54,43 @@ azimuth cut: beamwidth 6.72°, peak offset 0.00°, highest sidelobe -28.3 dB
 elevation cut: beamwidth 10.96°, peak offset -0.21°, highest sidelobe -29.0 dB
 END
 
+# A large array with every channel listed, last first. The gains are from -3 to 3 dB, so none is
+# limited, and each element should put out just what it would with no calibration.
+awk 'BEGIN {
+  print "row,column,gain_db,phase_deg"
+  for (i = 25599; i >= 0; i--) {
+    gain = i % 97 == 0 ? "dead" : (i * 37 % 61 - 30) / 10
+    print int(i / 256) "," i % 256 "," gain "," i * 7919 % 72001 - 36000
+  }
+}' > measured.csv
+large="cylinder --radius 0.6 --rows 100 --columns 256 --row-spacing 0.015 --frequency 10"
+"$PROGRAM" $large --taper taylor:30 --azimuth 37 --out plain > /dev/null
+"$PROGRAM" $large --taper taylor:30 --azimuth 37 --calibration measured.csv --out corrected > summary
+LC_ALL=C awk -F, '
+  function refuse(why) { print why ": " $0 > "/dev/stderr"; failed = 1; exit 1 }
+  BEGIN { degree = atan2(0, -1) / 180 }
+  FNR == 1 { file++; next }
+  { at = $1 "," $2 }
+  file == 1 { gain[at] = $3; phase[at] = $4; next }
+  file == 2 { code[at] = $4; status[at] = $5; amplitude[at] = $6; degrees[at] = $7; next }
+  gain[at] == "dead" && ($3 != 0 || $4 != code[at]) { refuse("a dead channel has the wrong codes") }
+  status[at] == "beyond_horizon" {
+    if ($3 != 0 || $5 != "beyond_horizon") refuse("on beyond the horizon")
+    next
+  }
+  gain[at] == "dead" { if ($5 != "dead") refuse("not marked as dead"); next }
+  {
+    error = $4 * 360 / 64 + phase[at] - degrees[at]
+    if (cos(error * degree) < cos(2.814 * degree)) refuse("out of step")
+
+    ratio = $6 * 10 ^ (gain[at] / 20) / amplitude[at]
+    if (!checked++) first = ratio
+    if (ratio < 0.999 * first || ratio > 1.001 * first) refuse("the gain is not corrected")
+  }
+  END { if (!failed && checked < 10000) refuse("too few elements were checked") }
+' measured.csv plain/weights.csv corrected/weights.csv
+grep -q '^calibration: 25600 listed, 264 dead, 0 limited, beam -3\.0 dB$' summary
+
 # A summary that can't be printed is a failure.
 if [ -c /dev/full ]; then
   status=0
