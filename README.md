@@ -28,7 +28,8 @@ It saves three files in the `--out` folder:
 - **cuts.svg** shows the pattern along two great circles through the beam, before and after
   quantizing. The model has no polarization, mutual coupling or diffraction around the body.
 
-It exits with 2 for a mistake in the options, and with 1 if it can't save or print the results.
+It exits with 2 for a mistake in the options or the calibration file, and with 1 if it can't read
+that file, or can't save or print the results.
 
 ## Options
 `--help` lists them all, with their defaults. Lengths are in meters, angles in degrees and the
@@ -41,8 +42,10 @@ columns are centered on +x. Azimuth runs from +x toward +y, and elevation toward
 | `--taper` | `uniform`, `cosine`, `hann`, `hamming`, or `taylor:DB` for sidelobes DB down. It's laid across and up the array as the beam sees it |
 | `--weighting` | `equalize` corrects for each element's gain and crowding, so that the aperture follows the taper. `matched` multiplies the taper by the gain, for the strongest beam. `taper-only` ignores the gain |
 | `--cutoff` | The furthest that an element's boresight may be from the beam |
-| `--attenuator-max` | The code for full amplitude. Code 0 is off. Codes are linear in amplitude, or `--attenuator-step` dB apart |
+| `--attenuator-max` | The code for full amplitude. Code 0 is off, and a higher code is stronger. Codes are linear in amplitude, or `--attenuator-step` dB apart |
 | `--phase-codes` | How many codes make a turn. Code k advances the phase by k/count of a turn |
+| `--calibration` | A file of measured and dead channels to correct the codes for |
+| `--max-correction` | The most that a weak channel is boosted by, from 0 to 100 dB, and 6 by default. It needs `--calibration` |
 
 **A taper's sidelobes aren't guaranteed,** so check the summary. Two kinds of design can miss them:
 
@@ -52,14 +55,59 @@ columns are centered on +x. Azimuth runs from +x toward +y, and elevation toward
   takes a cutoff over 90 and either `taper-only`, or `matched` with a pattern that radiates
   backward. On a mast that's steered 30° up, `taylor:30` then gets as little as -12 dB.
 
+## Calibration
+`--calibration FILE` reads a CSV with one channel on each line, in any order:
+
+    row,column,gain_db,phase_deg
+    1,13,dead,
+    2,1,dead,
+    0,14,40,-20
+    1,2,-20,0
+
+Gain is from -100 to 100 dB, or `dead`. Phase, from -36000 to 36000 degrees, is how far the channel
+advances the signal, and is ignored for a dead one. A channel that isn't listed has 0 dB and 0°.
+CRLF, a byte-order mark, blank lines and spaces around fields are accepted. If a line is bad, or
+lists a channel again or one that's outside the grid, the first such line is named and nothing is
+saved.
+
+- Gains are relative to the median, in dB, of all the grid's working channels.
+- An element's *drive* is its usual amplitude divided by its channel's gain, and the strongest drive
+  gets the maximum code. The channel's phase is subtracted from the element's.
+- A channel that's more than `--max-correction` below the median is *limited*. It's driven as if it
+  were just that far below, so that it doesn't drag the whole array down.
+- A dead channel gets attenuator code 0 and keeps its usual phase code. The taper doesn't move.
+  Within the horizon, its status is `dead` and it's black on the map.
+
+The table's `amplitude` and `phase_deg` are then the drive and the corrected phase, and the cuts show
+what radiates through the measured channels. With the file above in cal.csv,
+
+    out/conformal cylinder --radius 0.06 --rows 4 --columns 24 --row-spacing 0.015 \
+      --frequency 10 --taper taylor:25 --azimuth 20 --calibration cal.csv --out tmp/measured
+
+prints:
+
+    elements: 96
+    active: 38
+    inactive: 58 (56 beyond the horizon, 1 too weak, 1 dead)
+    azimuth cut: beamwidth 14.93°, peak offset -0.13°, highest sidelobe -16.4 dB
+    elevation cut: beamwidth 29.54°, peak offset -0.01°, highest sidelobe -25.1 dB
+    calibration: 4 listed, 2 dead, 1 limited, beam -0.6 dB
+
+The last line counts over the whole grid, beyond the horizon too. `beam` compares the field in the
+steering direction, before quantizing, with the uncalibrated design's on channels that all have the
+median gain and no phase error. If there's no field there, the line ends with `no beam`.
+
 ## What's proved, and what's tested
-Proved, for every table that the program computes:
+Proved, for every table that the program computes, with or without a calibration. With one,
+"amplitude" means the drive:
 
 - It lists each row and column of the grid once, row by row. Where that puts an element, and which
   way it faces, is only tested.
 - An element whose computed angle from the beam is over the cutoff gets attenuator code 0, and is
   counted as beyond the horizon. No other element is counted so. Working out that angle, and
   rounding it and the cutoff to 1e-9 degrees, is only tested.
+- A channel that's listed as dead gets attenuator code 0. Within the horizon it's counted as dead,
+  and no other element is. Reading the list from the file is only tested.
 - Every amplitude is from 0 to 1, and every attenuator code from 0 to the maximum. The strongest
   element gets the maximum, unless every amplitude is 0. Which amplitude an element within the
   horizon should have, and so that it's on at all, is only tested.
@@ -69,13 +117,13 @@ Proved, for every table that the program computes:
   a step to each side of its code. That those levels are the right number of dB is only tested.
 - Every phase code is at least 0 and less than the code count, and wrapping only takes off whole
   turns.
-- Toward the beam, every element's signal arrives in step to within half a phase code, plus a
-  millionth of a code and 1e-15 of its unwrapped phase for rounding. That goes by the computed
-  position, beam direction and wavelength, which are only tested. The pattern's peak can still be
-  off that direction, and the summary says by how much.
-- The summary's counts are the table's: the active count is the number of nonzero attenuator codes,
-  and the rest are inactive. That the command prints this summary, and saves the same table as CSV,
-  is only tested.
+- Toward the beam, every element's signal arrives in step, through the phase that's listed for its
+  channel, to within half a phase code, plus a millionth of a code and 1e-15 of its unwrapped phase
+  for rounding. That goes by the computed position, beam direction and wavelength, which are only
+  tested. The pattern's peak can still be off that direction, and the summary says by how much.
+- The counts on the summary's first three lines are the table's: the active count is the number of
+  nonzero attenuator codes, and the rest are inactive. That the command prints this summary, and
+  saves the same table as CSV, is only tested.
 
 Checked on every run: no element's amplitude is negative, infinite or NaN before it's scaled, and
 no phase is over a million turns. The program would stop before it saved anything. That no accepted
@@ -87,6 +135,10 @@ Only tested:
   model in textbook trigonometry.
 - The tapers, against their published sidelobes, and how they're laid over the aperture, against its
   true outline.
+- The median, the limit, the drives, the cuts through measured channels and the summary's
+  `calibration` line, by hand and mostly against the same model.
+- That perfect channels give the same table as no file, on generated designs.
+- The calibration file, by reading back generated ones, and with each kind of mistake.
 - The beamwidths and sidelobes, on patterns whose answers are known.
 - The CSV and the pictures, by reading them back.
 - The command line and the saving of files, with a failing disk and with two runs at once.
