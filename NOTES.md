@@ -61,3 +61,4 @@ With `--calibration`:
   Rows and columns are whole numbers, counted from 0 as in weights.csv.
 - Blank lines may come before the header. A file with nothing else is refused at line 1.
 - The options are checked before the file is read.
+- The file may be in the `--out` folder, but if it has the name of a result, it's replaced like one.
