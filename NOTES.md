@@ -1,11 +1,15 @@
 # Notes
 
 ## Open questions
-None.
+1. The ticket for `--attenuator-min` raises every code that's below N, even 0. Rules 1 and 7 below
+   outrank that, so an element beyond the horizon and a dead channel stay at 0. Is that as meant?
+2. Should `--attenuator-min` raise an element whose drive is exactly 0? It does, by the ticket's
+   words. So with a cutoff of 90 or more, it switches on elements that `equalize` or `matched` had
+   left off for facing away from the beam. A cutoff under 90 keeps them off.
 
 ## Rules that must always hold
 1. An element that faces further from the beam than the horizon cutoff gets attenuator code zero,
-   and is counted as inactive. No calibration switches it on.
+   and is counted as inactive. Neither a calibration nor `--attenuator-min` switches it on.
 2. No attenuator code is below zero or above the hardware's maximum.
 3. Quantizing never gives a weaker drive a higher attenuator code than a stronger one. Without a
    calibration, an element's drive is its amplitude.
@@ -16,12 +20,15 @@ None.
    step through its measured channel, to within half a phase code.
 7. A dead channel is never on.
 8. A file of perfect channels gives the same table as no file.
+9. With `--attenuator-min N`, no active element has an attenuator code below N.
+10. `--attenuator-min` never lowers an attenuator code, and never changes a phase code.
 
 ## Other rules
 - An element that's exactly at the cutoff stays on. Its angle and the cutoff are first rounded to
   1e-9 degrees, so that mirrored elements are treated alike.
 - An element within the horizon whose amplitude rounds to code 0 is inactive too, as "too weak". With
-  `--attenuator-step`, that's one that's more than half a step below code 1.
+  `--attenuator-step`, that's one that's more than half a step below code 1. With
+  `--attenuator-min`, it's raised instead.
 - Amplitudes are rounded to 1e-12 of the strongest, so an element that's more than 246 dB down is too
   weak on any attenuator. So is one whose gain toward the beam is too small for a float, unless the
   weighting is `taper-only`.
@@ -31,7 +38,7 @@ None.
   them. Its height is that of their outline as the beam sees it, straight above and below each
   element. If every element is edge-on to the beam, it's the height of the element's own column.
 - `equalize` boosts an element by at most 20 dB, and switches off one that's 90 degrees or more from
-  the beam, whatever the cutoff.
+  the beam, whatever the cutoff, unless `--attenuator-min` raises it.
 - A `cos` pattern is silent at exactly 90 degrees from its boresight, even `cos:0`.
 - If no element is active, the table of zeros is still saved, the cuts say "no beam" and the exit
   code is 0. They also say that of a pattern that never falls to half power.
@@ -62,3 +69,10 @@ With `--calibration`:
 - Blank lines may come before the header. A file with nothing else is refused at line 1.
 - The options are checked before the file is read.
 - The file may be in the `--out` folder, but if it has the name of a result, it's replaced like one.
+
+With `--attenuator-min`:
+- Every working element within the horizon is active, even if its drive is 0, so none is "too weak".
+  The taper doesn't move to take in one that the weighting had switched off.
+- The map's bar of attenuator colors starts at N. Each code keeps its color.
+- Both curves of a cut are drawn against the higher of their peaks. So where raising strengthens the
+  beam, the curve before quantizing keeps its values but sits lower in the picture.
