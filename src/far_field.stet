@@ -30,7 +30,11 @@ data Source { element: Element, coded: Complex, exact: Complex }
 
 fn sources(table: WeightTable) -> List<Source> {
   design = table.design
-  table.weights.filter(weight => weight.exact.amplitude > 0.0).map(weight => {
+
+  // An element that's too weak has only a drive, and one that's raised may have only a code.
+  in_use =
+    table.weights.filter(weight => weight.exact.amplitude > 0.0 or weight.attenuator_code > 0)
+  in_use.map(weight => {
     channel = design.channel(weight.exact.element)
     Source {
       element: weight.exact.element,

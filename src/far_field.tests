@@ -1,7 +1,7 @@
 import math { pi }
 import ./hardware { Attenuator, PhaseShifter }
 import ./model
-import ./samples { Sketch, Survey, calibrated, ring }
+import ./samples { Sketch, Survey, calibrated, ring, with_min_code }
 import ./surface { Direction, Grid }
 
 test "a steered column has the textbook pattern of a line array" {
@@ -156,4 +156,19 @@ test "the beam's fields are the exact pattern's, with and without the calibratio
   scale = radiating.sum(source => source.exact.magnitude())
   expect through_channels.is_near(field(measured, radiating, beam).1, 1e-9 * scale)
   expect ideal.is_near(field(plain, sources(weights.compute(plain)), beam).1, 1e-9)
+}
+
+test "a raised element radiates from its code, even if its drive is 0" {
+  // Seven elements are in view, and `equalize` gives the two that are edge-on no drive.
+  design = Design {
+    ..ring,
+    pattern: :isotropic,
+    cutoff: 90.0,
+    shifter: PhaseShifter { code_count: 4_294_967_296 },
+  }
+
+  plain = cut(weights.compute(design), :azimuth)
+  raised = cut(weights.compute(with_min_code(design, 63)), :azimuth)
+  expect raised.coded[1800].is_near(7.0, 1e-9)
+  expect raised.exact == plain.exact
 }

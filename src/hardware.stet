@@ -8,7 +8,9 @@ pub type StepDb = F64 where it > 0.0 and it.is_finite(), "has to be above 0"
 
 // Code 0 is off, and `max_code` is full amplitude. Each code below that is `step_db` weaker than
 // the one above it, or with no step, the amplitude is in proportion to the code.
-pub data Attenuator { max_code: MaxCode, step_db: StepDb? = none }
+// With a `min_code`, the codes from 1 up to just below it aren't used.
+pub data Attenuator { max_code: MaxCode, step_db: StepDb? = none, min_code: MaxCode? = none }
+  where (min_code else 1) <= max_code
 
 // Returns the amplitude that a code gives, from 0 to 1.
 pub fn Attenuator.amplitude(self, code: Int) -> F64 {
@@ -45,6 +47,12 @@ pub fn Attenuator.code(self, amplitude: F64) -> Int {
   }
 
   @search(amplitude, 0, @max_code)
+}
+
+// Returns `min_code` in place of any code below it, even 0.
+pub fn Attenuator.raise(self, code: Int) -> Int {
+  min_code = @min_code else return code
+  max(code, min_code)
 }
 
 // A binary search keeps amplitudes in order however `level` rounds, which a logarithm wouldn't

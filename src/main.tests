@@ -94,12 +94,13 @@ fn command_line(design: Design) -> Text {
     "--azimuth {design.beam.azimuth} --elevation {design.beam.elevation}",
     "--attenuator-max {attenuator.max_code} --phase-codes {design.shifter.code_count}",
     if attenuator.step_db is some(step) { "--attenuator-step {step}" } else { "" },
+    if attenuator.min_code is some(code) { "--attenuator-min {code}" } else { "" },
   ]
   words.filter(word => not word.is_empty()).join(" ")
 }
 
-// The pictures' captions name each of these options but `--stagger`, so none can be dropped
-// unnoticed.
+// The pictures' captions name each of these options but `--stagger` and `--attenuator-min`, so
+// none of the others can be dropped unnoticed.
 test "each option reaches the design, and each result its own file" (sketch: Sketch)
     with scenarios {
   design = Sketch { ..sketch, rows: min(sketch.rows, 3), columns: min(sketch.columns, 4) }.design()
@@ -386,5 +387,38 @@ test "a calibration file that can't be read is named, and nothing is saved" with
     result = run_command("{steered_mast} --calibration {name} --out out")
     expect (result.exit_code, result.stdout) == (1, "")
     expect result.stderr.contains(name) and has_saved_nothing()
+  })
+}
+
+test "--attenuator-min raises a code, and leaves the rest of its line" with scenarios {
+  column = "cylinder --radius 1 --rows 5 --columns 1 --row-spacing 0.5 --frequency 0.299792458"
+  with_tool(() => {
+    _ = run_command("{column} --taper hann --attenuator-max 5 --attenuator-min 2 --out out")
+    expect saved("weights.csv").lines()[1..4] == [
+      "0,0,2,0,active,0.095492,0.000,0.000,1.000000,0.000000,0.000000",
+      "1,0,3,0,active,0.654508,0.000,0.000,1.000000,0.000000,0.500000",
+      "2,0,5,0,active,1.000000,0.000,0.000,1.000000,0.000000,1.000000",
+    ]
+  })
+}
+
+const panel =
+  "cylinder --radius 0.1 --rows 6 --columns 12 --arc 100 --row-spacing 0.015 --frequency 10"
+
+test "a lowest code that the attenuator doesn't have is refused, and nothing is saved"
+    with scenarios {
+  value = each("32 --attenuator-max 31", "0", "64", "-1", "1.5", "low", "99999999999999999999")
+  with_tool(() => {
+    result = run_command("{panel} --attenuator-min {value} --out out")
+    expect (result.exit_code, result.stdout) == (2, "")
+    expect result.stderr.lines()[0].contains("--attenuator-min") and has_saved_nothing()
+  })
+}
+
+test "the help lists --attenuator-min, with its warning" with scenarios {
+  with_tool(() => {
+    expect run_command("--help").stdout.lines().any(line => {
+      line.contains("--attenuator-min N") and line.contains("can raise the sidelobes")
+    })
   })
 }

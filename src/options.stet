@@ -28,6 +28,7 @@ pub data Options {
   elevation: Elevation = 0.0,  // of the beam, toward +z
   cutoff: Cutoff = 75.0,  // switch off elements that face further than this from the beam
   attenuator_max: MaxCode = 63,  // the code for full amplitude, where 0 is off
+  attenuator_min: MaxCode?,  // raise lower codes to this, which can raise the sidelobes
   attenuator_step: StepDb?,  // between codes, if they aren't linear in amplitude
   phase_codes: CodeCount = 64,  // how many codes make a full turn
   calibration: cli.File?,  // a CSV of measured channels: row,column,gain_db,phase_deg
@@ -36,7 +37,8 @@ pub data Options {
 }
   where shape == :cone or half_angle is none, "--half-angle is only for a cone",
     shape == :cylinder or half_angle is not none, "a cone needs --half-angle",
-    max_correction is none or calibration is not none, "--max-correction needs --calibration"
+    max_correction is none or calibration is not none, "--max-correction needs --calibration",
+    (attenuator_min else 1) <= attenuator_max, "--attenuator-min is above --attenuator-max"
 
 pub Options is cli.Cli {
   shape as "SHAPE"
@@ -76,7 +78,11 @@ pub fn Options.design(self) -> Design {
     weighting: @weighting,
     beam: Direction { azimuth: @azimuth, elevation: @elevation },
     cutoff: surface.round_angle(@cutoff),  // as each element's angle is
-    attenuator: Attenuator { max_code: @attenuator_max, step_db: @attenuator_step },
+    attenuator: Attenuator {
+      max_code: @attenuator_max,
+      step_db: @attenuator_step,
+      min_code: @attenuator_min,
+    },
     shifter: PhaseShifter { code_count: @phase_codes },
   }
 }

@@ -1,7 +1,7 @@
 // Designs that several modules' tests share.
 import ./calibration { Calibration, CorrectionDb, Reading, Readings }
 import ./design { Design, Weighting }
-import ./hardware { Attenuator, PhaseShifter }
+import ./hardware { Attenuator, MaxCode, PhaseShifter }
 import ./pattern { ElementPattern }
 import ./surface { Direction, Grid, Surface }
 import ./taper { Taper }
@@ -83,6 +83,10 @@ pub fn calibrated(
   }
 
   Design { ..design, calibration: Calibration(grid, listed, max_correction) }
+}
+
+pub fn with_min_code(design: Design, min_code: MaxCode?) -> Design {
+  Design { ..design, attenuator: Attenuator { ..design.attenuator, min_code } }
 }
 
 // A calibration for a test to generate.

@@ -7,7 +7,7 @@ import ./surface
 pub data Weight { exact: Excitation, attenuator_code: Int, phase_code: Int }
 
 // `too_weak` and `dead` are for elements within the horizon. One that's too weak has a working
-// channel, but its drive rounds to code 0.
+// channel, but its drive rounds to code 0, and there's no lowest code to raise it to.
 pub type Status = active | beyond_horizon | too_weak | dead
 
 pub fn Weight.status(self, design: Design) -> Status {
@@ -94,7 +94,7 @@ pub fn compute(design: Design) -> WeightTable {
 
   weights = excitation.excite(design).map(exact => Weight {
     exact,
-    attenuator_code: design.attenuator.code(exact.amplitude),
+    attenuator_code: attenuator_code(design, exact),
     phase_code: design.shifter.code(exact.turns),
   })
 
@@ -107,6 +107,11 @@ pub fn compute(design: Design) -> WeightTable {
   }
 
   WeightTable { design, weights }
+}
+
+fn attenuator_code(design: Design, exact: Excitation) -> Int {
+  if exact.off_axis > design.cutoff or design.channel(exact.element).is_dead { return 0 }
+  design.attenuator.raise(design.attenuator.code(exact.amplitude))
 }
 
 pub data Counts { active: Int, beyond_horizon: Int, too_weak: Int, dead: Int }

@@ -1,7 +1,7 @@
 import ./calibration { Reading }
-import ./hardware { Attenuator }
+import ./hardware { Attenuator, MaxCode }
 import ./model
-import ./samples { Extreme, Sketch, Survey, calibrated, ring }
+import ./samples { Extreme, Sketch, Survey, calibrated, ring, with_min_code }
 
 test "a ring's codes, worked out by hand" {
   weights = compute(Design { ..ring, weighting: :matched }).weights[3..10]
@@ -96,7 +96,12 @@ test "a drive is the uncalibrated amplitude over its channel's gain" (
   for index, weight in compute(survey.of(design)).weights {
     expected = if strongest > 0.0 { drives[index] / strongest } else { 0.0 }
     expect weight.exact.amplitude.is_near(expected, 1e-9)
-    if drives[index] == 0.0 { expect weight.attenuator_code == 0 }
+    if channels[index] is none or plain[index].status(design) == :beyond_horizon {
+      expect weight.attenuator_code == 0
+    } else if drives[index] == 0.0 {
+      expect weight.attenuator_code == (design.attenuator.min_code else 0)
+    }
+
     if channels[index] is none { expect weight.phase_code == plain[index].phase_code }
   }
 }
@@ -111,5 +116,56 @@ test "through its channel, every signal arrives in step" (sketch: Sketch, survey
       + channel.degrees / 360.0
       + F64(weight.phase_code) / count
     expect (turns - turns.round()).abs() <= 0.500001 / count + 1e-13
+  }
+}
+
+fn attenuator_codes(design: Design) -> List<Int> {
+  compute(design).weights.map(weight => weight.attenuator_code)
+}
+
+test "codes below the lowest are raised to it, and the others stay" {
+  // The amplitudes in view are 0.5, 0.866 and 1, and the ring's other elements are beyond the
+  // horizon.
+  (step_db, min_code, expected) = each(
+    (none, 32, [0, 32, 55, 63]),
+    (none, 33, [0, 33, 55, 63]),
+    (none, 63, [0, 63, 63, 63]),
+    (some(0.05), 1, [0, 1, 38, 63]),
+    (some(0.05), 40, [0, 40, 40, 63]),
+  )
+  attenuator = Attenuator { max_code: 63, step_db, min_code }
+  expect attenuator_codes(Design { ..ring, weighting: :matched, attenuator })[3..7] == expected
+}
+
+test "a lowest code switches on a channel that was too weak, but not one that's dead" {
+  design = with_min_code(calibrated(ring, [:dead, :working(60.0, 0.0), none, none]), 5)
+  expect attenuator_codes(design) == [0, 0, 0, 0, 0, 5, 63, 63, 0, 0, 0, 0]
+  expect compute(design).counts() == Counts { active: 3, beyond_horizon: 7, too_weak: 0, dead: 2 }
+}
+
+test "an element within the horizon is raised even if its drive is 0" {
+  // Two elements are edge-on to the beam, so they have no gain toward it.
+  design = Design { ..ring, cutoff: 90.0, weighting: each(:equalize, :matched) }
+  expect attenuator_codes(design)[2..4] == [0, 0]
+  expect attenuator_codes(with_min_code(design, 5))[2..4] == [0, 5]
+}
+
+test "a lowest code changes only the low attenuator codes of working elements in view" (
+  sketch: Sketch,
+  survey: Survey?,
+  wanted: MaxCode,
+) {
+  plain =
+    with_min_code(survey.map(measured => measured.of(sketch.design())) else sketch.design(), none)
+  min_code = min(wanted, plain.attenuator.max_code)
+  raised = compute(with_min_code(plain, min_code)).weights
+  for index, before in compute(plain).weights {
+    expected = match before.status(plain) {
+      :beyond_horizon | :dead => 0
+      :active if before.attenuator_code >= min_code => before.attenuator_code
+      :active | :too_weak => min_code
+    }
+
+    expect raised[index] == Weight { ..before, attenuator_code: expected }
   }
 }
