@@ -61,6 +61,11 @@ pub fn summary(table: WeightTable, cuts: [Cut]) -> Text {
     inactive: {inactive} ({counts.beyond_horizon} beyond the horizon, {counts.too_weak} too weak{dead})
 
     """
+  if table.design.attenuator.min_code is some(min_code) {
+    raised = table.weights.count(weight => weight.is_raised(table.design))
+    text.add("raised: {raised} to code {min_code}\n")
+  }
+
   for cut in cuts { text.add("{cut.plane.name} cut: {describe_lobes(cut)}\n") }
   if table.design.calibration is some(measured) {
     text.add("calibration: {describe_channels(table, measured)}, {describe_beam(table)}\n")

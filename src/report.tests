@@ -1,8 +1,8 @@
 import ./calibration { CorrectionDb, GainDb, Reading }
 import ./far_field { sample_angle }
-import ./hardware { Attenuator }
+import ./hardware { Attenuator, MaxCode }
 import ./pattern { ElementPattern }
-import ./samples { Extreme, Sketch, calibrated, ring }
+import ./samples { Extreme, Sketch, Survey, calibrated, ring, with_min_code }
 import ./surface { Direction, Grid, Surface }
 
 test "the summary tells the elements beyond the horizon from those that are too weak" {
@@ -17,6 +17,34 @@ test "with a calibration, the summary and the table say which elements are dead"
   expect table_csv(table).lines()[5].starts_with("0,4,0,32,dead,0.000000,180.000,60.000,")
   expect summary(weights.compute(calibrated(ring, [])), []).lines()[2]
     == "inactive: 7 (7 beyond the horizon, 0 too weak, 0 dead)"
+}
+
+test "the raised count leaves out the dead, those beyond the horizon and those already there" {
+  // The codes in view are 0 for the two that are dead, 0 for one that's too weak, and 63 twice.
+  design = calibrated(ring, [:dead, :working(60.0, 0.0), none, none])
+  expect summary(weights.compute(with_min_code(design, 63)), []).lines()[1..4] == [
+    "active: 3",
+    "inactive: 9 (7 beyond the horizon, 0 too weak, 2 dead)",
+    "raised: 1 to code 63",
+  ]
+}
+
+test "a lowest code's line counts the codes that differ, and the calibration's line stays" (
+  sketch: Sketch,
+  survey: Survey,
+  wanted: MaxCode,
+) {
+  design = survey.of(sketch.design())
+  min_code = min(wanted, design.attenuator.max_code)
+  before = weights.compute(with_min_code(design, none))
+  after = weights.compute(with_min_code(design, min_code))
+  var changed = 0
+  for index, weight in after.weights {
+    if weight.attenuator_code != before.weights[index].attenuator_code { changed += 1 }
+  }
+
+  expect summary(after, []).lines()[3..]
+    == ["raised: {changed} to code {min_code}", summary(before, []).lines()[3]]
 }
 
 fn calibration_line(design: Design) -> Text {

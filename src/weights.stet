@@ -114,6 +114,11 @@ fn attenuator_code(design: Design, exact: Excitation) -> Int {
   design.attenuator.raise(design.attenuator.code(exact.amplitude))
 }
 
+// Whether the attenuator's lowest code took the place of the one that the drive rounds to.
+pub fn Weight.is_raised(self, design: Design) -> Bool {
+  @attenuator_code > design.attenuator.code(@exact.amplitude)
+}
+
 pub data Counts { active: Int, beyond_horizon: Int, too_weak: Int, dead: Int }
 
 pub fn WeightTable.counts(self) -> Counts {
