@@ -24,7 +24,7 @@ table Layer  | title: Str {
 // The lowest and the highest code that an active element can have.
 fn Layer.range(self, design: Design) -> (Int, Int) {
   match self {
-    :attenuator => (1, design.attenuator.max_code)
+    :attenuator => (design.attenuator.min_code else 1, design.attenuator.max_code)
     :phase => (0, design.shifter.code_count - 1)
   }
 }

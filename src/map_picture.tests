@@ -63,15 +63,19 @@ test "the key only counts dead elements if there's a calibration" {
 }
 
 test "an active tile has its code's color on the bar, in both views" (sketch: Sketch) {
+  min_code: Int? = each(none, 3, 7)
   design = Design {
     ..sketch.design(),
-    attenuator: Attenuator { max_code: 7 },
+    attenuator: Attenuator { max_code: 7, min_code },
     shifter: PhaseShifter { code_count: 12 },
   }
 
   table = weights.compute(design)
   picture = draw(table)
-  for (heading, lowest, highest) in [("Attenuator codes", 1, 7), ("Phase codes", 0, 11)] {
+  for (heading, lowest, highest) in [
+    ("Attenuator codes", min_code else 1, 7),
+    ("Phase codes", 0, 11),
+  ] {
     layer = section(picture, heading)
     bar = tags(layer, "rect").map(tag => tag.attribute("fill"))
     expect bar.size == highest - lowest + 1 and Set.of(bar).size == bar.size
