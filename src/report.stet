@@ -49,8 +49,20 @@ spec fn count_lines(table: WeightTable) -> [u8] {
     + if table.design.calibration is none { ")\n".bytes } else { ", {dead} dead)\n".bytes }
 }
 
+// Counts the codes that aren't the ones that their drives round to.
+spec fn raised_line(table: WeightTable) -> [u8] {
+  attenuator = table.design.attenuator
+  changed =
+    table.weights.count(weight => weight.attenuator_code != attenuator.code(weight.exact.amplitude))
+  if attenuator.min_code is some(min_code) {
+    "raised: {changed} to code {min_code}\n".bytes
+  } else {
+    "".bytes
+  }
+}
+
 pub fn summary(table: WeightTable, cuts: [Cut]) -> Text {
-  claim result.starts_with(count_lines(table))
+  claim result.starts_with(count_lines(table) + raised_line(table))
 
   counts = table.counts()
   inactive = counts.beyond_horizon + counts.too_weak + counts.dead
@@ -66,6 +78,7 @@ pub fn summary(table: WeightTable, cuts: [Cut]) -> Text {
     text.add("raised: {raised} to code {min_code}\n")
   }
 
+  prove text.bytes == count_lines(table) + raised_line(table)
   for cut in cuts { text.add("{cut.plane.name} cut: {describe_lobes(cut)}\n") }
   if table.design.calibration is some(measured) {
     text.add("calibration: {describe_channels(table, measured)}, {describe_beam(table)}\n")

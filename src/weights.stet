@@ -1,7 +1,7 @@
 // The weight table: one attenuator code and one phase code for each element.
 import ./design { Design }
 import ./excitation { Excitation }
-import ./hardware
+import ./hardware { Attenuator }
 import ./surface
 
 pub data Weight { exact: Excitation, attenuator_code: Int, phase_code: Int }
@@ -21,6 +21,16 @@ pub fn Weight.status(self, design: Design) -> Status {
     :dead
   } else {
     :too_weak
+  }
+}
+
+// A drive of 0 is a tie between an element that's held off and one that's raised to the lowest
+// code. That's the only tie that can give two different codes.
+spec fn is_no_stronger(design: Design, a: Weight, b: Weight) -> Bool {
+  if design.attenuator.min_code is not none and b.status(design) is :beyond_horizon | :dead {
+    a.exact.amplitude < b.exact.amplitude
+  } else {
+    a.exact.amplitude <= b.exact.amplitude
   }
 }
 
@@ -62,6 +72,22 @@ pub type WeightTable { pub readonly design: Design, pub readonly weights: List<W
   claim every weight in @weights { 0 <= weight.attenuator_code <= @design.attenuator.max_code }
   claim every weight in @weights { 0 <= weight.phase_code < @design.shifter.code_count }
 
+  // No active element is below the lowest code, and with one, none is left too weak.
+  claim if @design.attenuator.min_code is some(min_code) {
+    every weight in @weights {
+      (weight.attenuator_code == 0 or weight.attenuator_code >= min_code)
+        and weight.status(@design) != :too_weak
+    }
+  }
+
+  // A code is never below the one that its drive rounds to. It's above that only to be the lowest.
+  claim every weight in @weights {
+    rounded = @design.attenuator.code(weight.exact.amplitude)
+    weight.attenuator_code == rounded
+      or (weight.attenuator_code > rounded
+        and @design.attenuator.min_code == weight.attenuator_code)
+  }
+
   // The strongest element is at full power, unless every element is silent.
   claim (any weight in @weights { weight.attenuator_code == @design.attenuator.max_code })
     or every weight in @weights { weight.exact.amplitude == 0.0 }
@@ -70,7 +96,7 @@ pub type WeightTable { pub readonly design: Design, pub readonly weights: List<W
   claim every weight in @weights { 0.0 <= weight.exact.amplitude <= 1.0 }
   claim every a in @weights {
     every b in @weights {
-      if a.exact.amplitude <= b.exact.amplitude { a.attenuator_code <= b.attenuator_code }
+      if is_no_stronger(@design, a, b) { a.attenuator_code <= b.attenuator_code }
     }
   }
 
@@ -84,9 +110,10 @@ pub fn compute(design: Design) -> WeightTable {
   require design.problem() is none
   claim identical(result.design, design)
 
-  // Each element's codes are its own, and wrapping only takes whole turns off its phase.
+  // An element's phase code is its own, and wrapping only takes whole turns off its phase.
   claim every weight in result.weights {
-    weight.attenuator_code == design.attenuator.code(weight.exact.amplitude)
+    weight.phase_code == design.shifter.code(weight.exact.turns)
+      and identical(weight.exact.turns, -excitation.lead(design, weight.exact.element))
       and weight.exact.turns.abs() <= 1e6
       and (design.shifter.steps(weight.exact.turns) - weight.phase_code) % design.shifter.code_count
         == 0
@@ -100,13 +127,34 @@ pub fn compute(design: Design) -> WeightTable {
 
   prove every a in weights {
     every b in weights {
-      if a.exact.amplitude <= b.exact.amplitude { a.attenuator_code <= b.attenuator_code }
+      if is_no_stronger(design, a, b) { a.attenuator_code <= b.attenuator_code }
     }
   } by {
     hardware.quantizing_keeps_order(design.attenuator, a.exact.amplitude, b.exact.amplitude)
   }
 
   WeightTable { design, weights }
+}
+
+pub proof fn raising_keeps_phase_codes(design: Design, index: Int) {
+  require design.problem() is none
+  require 0 <= index < design.grid.rows * design.grid.columns
+
+  spec plain = Design { ..design, attenuator: Attenuator { ..design.attenuator, min_code: none } }
+  claim if compute(design) returns raised and compute(plain) returns unraised {
+    raised.weights[index].phase_code == unraised.weights[index].phase_code
+  }
+
+  if compute(design) returns raised and compute(plain) returns unraised {
+    a = raised.weights[index].exact
+    b = unraised.weights[index].exact
+    prove surface.is_listed_at(design.surface, design.grid, index, a.element)
+    prove surface.is_listed_at(design.surface, design.grid, index, b.element)
+    prove a.element.row == b.element.row
+    prove identical(a.element, b.element)
+    prove identical(excitation.lead(design, a.element), excitation.lead(plain, a.element))
+    prove identical(a.turns, b.turns)
+  }
 }
 
 fn attenuator_code(design: Design, exact: Excitation) -> Int {
@@ -116,7 +164,7 @@ fn attenuator_code(design: Design, exact: Excitation) -> Int {
 
 // Whether the attenuator's lowest code took the place of the one that the drive rounds to.
 pub fn Weight.is_raised(self, design: Design) -> Bool {
-  @attenuator_code > design.attenuator.code(@exact.amplitude)
+  @attenuator_code != design.attenuator.code(@exact.amplitude)
 }
 
 pub data Counts { active: Int, beyond_horizon: Int, too_weak: Int, dead: Int }
