@@ -91,6 +91,18 @@ LC_ALL=C awk -F, '
 ' measured.csv plain/weights.csv corrected/weights.csv
 grep -q '^calibration: 25600 listed, 264 dead, 0 limited, beam -3\.0 dB$' summary
 
+# With a lowest code, that table should differ only in the low codes of working elements in view.
+"$PROGRAM" $large --taper taylor:30 --azimuth 37 --calibration measured.csv --attenuator-min 9 \
+  --out raised > raised_summary
+awk -F, -v OFS=, '
+  ($5 == "active" || $5 == "too_weak") && $3 < 9 { $3 = 9; $5 = "active"; raised++ }
+  { print }
+  END { print "raised: " raised " to code 9" > "counted"; exit raised < 1000 }
+' corrected/weights.csv > expected.csv
+cmp expected.csv raised/weights.csv
+sed -n 4p raised_summary | diff counted -
+[ "$(tail -n 1 raised_summary)" = "$(tail -n 1 summary)" ]
+
 # A summary that can't be printed is a failure.
 if [ -c /dev/full ]; then
   status=0
