@@ -43,6 +43,7 @@ columns are centered on +x. Azimuth runs from +x toward +y, and elevation toward
 | `--weighting` | `equalize` corrects for each element's gain and crowding, so that the aperture follows the taper. `matched` multiplies the taper by the gain, for the strongest beam. `taper-only` ignores the gain |
 | `--cutoff` | The furthest that an element's boresight may be from the beam |
 | `--attenuator-max` | The code for full amplitude. Code 0 is off, and a higher code is stronger. Codes are linear in amplitude, or `--attenuator-step` dB apart |
+| `--attenuator-min` | The lowest code for an active element, from 1 to the maximum. Lower codes are raised to it, which can raise the sidelobes |
 | `--phase-codes` | How many codes make a turn. Code k advances the phase by k/count of a turn |
 | `--calibration` | A file of measured and dead channels to correct the codes for |
 | `--max-correction` | The most that a weak channel is boosted by, from 0 to 100 dB, and 6 by default. It needs `--calibration` |
@@ -54,6 +55,30 @@ columns are centered on +x. Azimuth runs from +x toward +y, and elevation toward
 - **Elements that are on but face away** from the beam, since they still count in the taper. That
   takes a cutoff over 90 and either `taper-only`, or `matched` with a pattern that radiates
   backward. On a mast that's steered 30° up, `taylor:30` then gets as little as -12 dB.
+
+## A lowest attenuator code
+With `--attenuator-min N`, an element whose drive rounds to a code below N gets N instead, even if
+it rounds to 0. That's after any calibration, and nothing is rescaled. Elements beyond the horizon
+and dead channels stay off.
+
+    out/conformal cylinder --radius 0.15 --rows 12 --columns 20 --arc 112 --row-spacing 0.015 \
+      --frequency 10 --taper hamming --attenuator-max 31 --attenuator-step 0.5 \
+      --attenuator-min 1 --out tmp/panel
+
+prints:
+
+    elements: 240
+    active: 240
+    inactive: 0 (0 beyond the horizon, 0 too weak)
+    raised: 128 to code 1
+    azimuth cut: beamwidth 7.70°, peak offset 0.00°, highest sidelobe -25.6 dB
+    elevation cut: beamwidth 10.64°, peak offset 0.00°, highest sidelobe -25.9 dB
+
+**It can raise the sidelobes,** since it flattens the taper's edges. Without it, this panel's beam is
+10.53° by 13.95°, with sidelobes of -26.6 and -29.6 dB.
+
+The table's codes and statuses, the counts, the map, and the cuts from the codes follow the raised
+codes. The table's `amplitude`, the curves before quantizing and the `calibration` line don't.
 
 ## Calibration
 `--calibration FILE` reads a CSV with one channel on each line, in any order:
@@ -112,9 +137,14 @@ Proved, for every table that the program computes, with or without a calibration
   element gets the maximum, unless every amplitude is 0. Which amplitude an element within the
   horizon should have, and so that it's on at all, is only tested.
 - A weaker element never gets a higher attenuator code than a stronger one.
-- On a linear attenuator, each code is within half a code of its amplitude, plus 1e-15 of the
-  maximum for rounding. With `--attenuator-step`, the amplitude is between the computed levels half
-  a step to each side of its code. That those levels are the right number of dB is only tested.
+- Unless it was raised, each code on a linear attenuator is within half a code of its amplitude, plus
+  1e-15 of the maximum for rounding. With `--attenuator-step`, the amplitude is between the computed
+  levels half a step to each side of its code. That those levels are the right number of dB is only
+  tested.
+- With `--attenuator-min N`, every working element within the horizon is active, and no active one
+  has a code below N. Each code is the one that its amplitude rounds to, or else it was raised from
+  that to N. Every phase code is the same as without the option. That the amplitudes are the same
+  too is only tested.
 - Every phase code is at least 0 and less than the code count, and wrapping only takes off whole
   turns.
 - Toward the beam, every element's signal arrives in step, through the phase that's listed for its
@@ -122,7 +152,8 @@ Proved, for every table that the program computes, with or without a calibration
   for rounding. That goes by the computed position, beam direction and wavelength, which are only
   tested. The pattern's peak can still be off that direction, and the summary says by how much.
 - The counts on the summary's first three lines are the table's: the active count is the number of
-  nonzero attenuator codes, and the rest are inactive. That the command prints this summary, and
+  nonzero attenuator codes, and the rest are inactive. The `raised` line counts the codes that
+  differ from the ones that their amplitudes round to. That the command prints this summary, and
   saves the same table as CSV, is only tested.
 
 Checked on every run: no element's amplitude is negative, infinite or NaN before it's scaled, and
