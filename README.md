@@ -123,44 +123,48 @@ steering direction, before quantizing, with the uncalibrated design's on channel
 median gain and no phase error. If there's no field there, the line ends with `no beam`.
 
 ## What's proved, and what's tested
-Proved, for every table that the program computes, with or without a calibration. With one,
-"amplitude" means the drive:
+These are proved for every table that the program computes. With a calibration, "amplitude" means
+the drive.
 
-- It lists each row and column of the grid once, row by row. Where that puts an element, and which
-  way it faces, is only tested.
-- An element whose computed angle from the beam is over the cutoff gets attenuator code 0, and is
-  counted as beyond the horizon. No other element is counted so. Working out that angle, and
-  rounding it and the cutoff to 1e-9 degrees, is only tested.
-- A channel that's listed as dead gets attenuator code 0. Within the horizon it's counted as dead,
-  and no other element is. Reading the list from the file is only tested.
+- The table lists each row and column of the grid once, row by row.
+- An element that faces further from the beam than the cutoff gets attenuator code 0, and is counted
+  as beyond the horizon. No other element is counted that way.
+- A dead channel gets attenuator code 0. Within the horizon it's counted as dead, and no other
+  element is.
 - Every amplitude is from 0 to 1, and every attenuator code from 0 to the maximum. The strongest
-  element gets the maximum, unless every amplitude is 0. Which amplitude an element within the
-  horizon should have, and so that it's on at all, is only tested.
+  element gets the maximum, unless every amplitude is 0.
 - A weaker element never gets a higher attenuator code than a stronger one.
-- Unless it was raised, each code on a linear attenuator is within half a code of its amplitude, plus
-  1e-15 of the maximum for rounding. With `--attenuator-step`, the amplitude is between the computed
-  levels half a step to each side of its code. That those levels are the right number of dB is only
-  tested.
-- With `--attenuator-min N`, every working element within the horizon is active, and no active one
-  has a code below N. Each code is the one that its amplitude rounds to, or else it was raised from
-  that to N. Every phase code is the same as without the option. That the amplitudes are the same
-  too is only tested.
+- Each attenuator code is the nearest one to its amplitude, unless it was raised. Which way a tie
+  goes isn't proved.
+- With `--attenuator-min N`, every working element within the horizon is active, with a code of at
+  least N. A code that would round to less becomes N, and the others stay as they round.
+- `--attenuator-min` never changes a phase code.
 - Every phase code is at least 0 and less than the code count, and wrapping only takes off whole
   turns.
-- Toward the beam, every element's signal arrives in step, through the phase that's listed for its
-  channel, to within half a phase code, plus a millionth of a code and 1e-15 of its unwrapped phase
-  for rounding. That goes by the computed position, beam direction and wavelength, which are only
-  tested. The pattern's peak can still be off that direction, and the summary says by how much.
-- The counts on the summary's first three lines are the table's: the active count is the number of
-  nonzero attenuator codes, and the rest are inactive. The `raised` line counts the codes that
-  differ from the ones that their amplitudes round to. That the command prints this summary, and
-  saves the same table as CSV, is only tested.
+- Toward the beam, every working element's signal arrives in step through its channel, to within
+  half a phase code. The pattern's peak can still be off that direction, and the summary says by how
+  much.
+- The summary's counts of elements are the table's. `active` counts the nonzero attenuator codes,
+  `inactive` the rest, and `raised` the codes that were raised.
 
-Checked on every run: no element's amplitude is negative, infinite or NaN before it's scaled, and
-no phase is over a million turns. The program would stop before it saved anything. That no accepted
-design fails those checks, or stops it in another way, is only tested.
+"Nearest" and "half a phase code" allow for rounding: 1e-15 of the maximum on a linear attenuator,
+and for a phase, a millionth of a code plus 1e-15 of the phase before it's wrapped.
 
-Only tested:
+**The proofs cover the step from computed angles and amplitudes to codes.** What comes before and
+after that is only tested:
+
+- Reading the options and the calibration file.
+- Working out the positions, the angles from the beam, the wavelength, and the level of each code
+  with `--attenuator-step`.
+- Working out the amplitudes within the horizon. So it isn't proved that the right elements there
+  are on, or that `--attenuator-min` leaves their amplitudes alone.
+- Printing the summary, and saving the table as CSV.
+
+Checked on every run: no amplitude is negative, infinite or NaN, and no phase is over a million
+turns. If one were, the program would stop before it saved anything. That no accepted design stops
+it, in this way or another, is only tested.
+
+The tests check these, which aren't proved:
 
 - The positions, orientations, element patterns, weightings and cuts, by hand and against a plain
   model in textbook trigonometry.
