@@ -67,3 +67,65 @@ tie on a 1 dB attenuator, and then the table differs from one that's worked out 
 - An `--out` that's a file, a link or holds links, and eight runs at once into one folder.
 - 100,000 elements (13 s), a ring of 4,096 columns (5 s), and the widest surface allowed (7 s).
 - Both pictures of a calibrated and raised cone, in a browser.
+
+## 2027-01-07, a second look, at 4d79e0b
+Two small bugs were found, both in the cuts' printed measurements. Neither touches weights.csv, and
+no rule that must always hold was seen to break. The tie bug and the five questions above are still
+open.
+
+### Bug 1: the same pattern gets a highest sidelobe of -27.5 dB or -21.4 dB
+Run this with `--azimuth 28`, and then with `--azimuth 28.02`:
+
+    conformal cylinder --radius 0.08 --rows 1 --columns 32 --row-spacing 0.015 --frequency 10 \
+      --element cos:0.75 --taper hamming --phase-codes 16 --azimuth 28 --out o
+
+- **Right answer:** the same sidelobe both times. The two tables have the same codes, and at
+  elevation 0 both azimuth cuts go around the same circle, so it's one pattern. Its main lobe has a
+  ripple on its flank, at -21.4 dB and 0.001 dB deep. Either that's a sidelobe or it isn't.
+- **What it did:** `highest sidelobe -27.5 dB` at 28, and `highest sidelobe -21.4 dB` at 28.02.
+
+README.md tells the engineer to check this figure, and a design can pass or fail a -25 dB limit by
+luck. Of 4,000 small rings that were nudged like this, 44 moved by over 2 dB with no change of code.
+All had an exponent below 1, and most `cos:0.5`. None of the 815 with the default `cos:1` did.
+
+### Bug 2: far down a narrow element's pattern, the main lobe is reported as its own sidelobe
+
+    conformal cylinder --radius 0.15 --rows 12 --columns 1 --row-spacing 0.015 --frequency 10 \
+      --element cos:20 --azimuth 70 --out o
+
+- **Right answer:** `azimuth cut: beamwidth 21.27°, peak offset -70.00°, no sidelobes`. One column's
+  azimuth cut is just cos^20, which has one lobe. NOTES.md says that the main lobe is the one that
+  holds the steering direction, and that beamwidths are between the half-power points. With
+  `--azimuth 60`, it does print 21.27°, -60.00° and no sidelobes.
+- **What it did:** `azimuth cut: beamwidth 140.72°, peak offset 0.00°, highest sidelobe 186.4 dB`.
+
+`cos:15` at azimuth 74 does the same, and a cone with `cos:700` printed `highest sidelobe Infinity
+dB`. The harm is small, since such a design is useless and the sidelobe is plainly absurd. But the
+peak offset says that the beam is on target when it's 70° off.
+
+### For the owner to decide
+1. **Should unlisted channels count toward the median?** NOTES.md says that they have 0 dB. So
+   measuring only the sector in use, in absolute gains, can correct no gain at all. Take README.md's
+   mast steered straight ahead, and list its 312 channels in columns 19 to 44 at -12 dB, with 2 dB
+   of scatter. All are limited, and the codes are the same as with no file. The elevation sidelobe
+   is -26.7 dB, where the same file centered on 0 dB gets -30.2. The summary does say `312 limited`.
+2. **Should lengths in millimeters be caught sooner?** The limit of 100,000 wavelengths lets them
+   through. A cylinder of 100 by 256 elements at 10 GHz takes 2 s with `--radius 0.6 --row-spacing
+   0.015`. With `--radius 600 --row-spacing 15` it kept four cores busy and had printed nothing when
+   it was stopped, after 200 s.
+
+### What was tried
+- The cuts' measurements, where the first review left 22 differences untraced. About 2,800 ordinary
+  designs were compared with a model that's sampled every 0.01°. Of 121 cuts that differed, 116 had
+  an exponent below 1, which led to bug 1. The other five differed in sidelobes below -47 dB.
+- 8,000 designs at the limits of the options, such as rows next to the tip, angles a hair from 0 and
+  90, the smallest floats and 32-bit codes. None panicked, each count of active elements matched its
+  table, and every picture was well-formed XML with no NaN.
+- 2,500 tapered designs, turned by whole columns, with unused columns cut away, and as 0° cones. The
+  amplitudes agreed, and so did the map's tooltips with the table. Seven summaries differed. The six
+  that were read are symmetric beams along the axis with two equal peaks, where either can be named.
+- The release that README.md says to build, with each spelling of `--out` and odd folder names. A
+  folder or a pipe in place of a result, a limit on file size and a closed output all exit with 1.
+- Calibration files that are cut short, in UTF-16, or have semicolons, bare CRs or a spreadsheet's
+  empty rows. Each is refused at the right line, unless the cut leaves a valid file.
+- Both pictures of a disc, a single ring, a panel that's steered down and a cone along its axis.
