@@ -390,6 +390,50 @@ test "a calibration file that can't be read is named, and nothing is saved" with
   })
 }
 
+const measurements = "{header}\n1,13,-2,47\n2,12,dead,\n"
+
+const untapered_mast =
+  "cylinder --radius 0.06 --rows 4 --columns 24 --row-spacing 0.015 --frequency 10 --azimuth 20"
+
+test "a calibration file that the table would replace is refused" with scenarios {
+  with_tool(() => {
+    write_file("out/weights.csv", measurements)
+    result = run_command("{untapered_mast} --calibration out/weights.csv --out ./out/../out/")
+    expect (result.exit_code, result.stdout) == (2, "")
+    expect result.stderr.lines()[0].contains("--calibration")
+    expect saved("weights.csv") == measurements
+    expect read_file("out/map.svg") is none and read_file("out/cuts.svg") is none
+  })
+}
+
+test "a calibration file may share the results' folder, or a result's name" with scenarios {
+  (file, folder) = each(("out/weights.csv", "other"), ("out/cal.csv", "out"))
+  with_tool(() => {
+    write_file(file, measurements)
+    expect run_command("{untapered_mast} --calibration {file} --out {folder}") == CommandResult {
+      stdout: """
+        elements: 96
+        active: 39
+        inactive: 57 (56 beyond the horizon, 0 too weak, 1 dead)
+        azimuth cut: beamwidth 12.93°, peak offset -0.10°, highest sidelobe -12.0 dB
+        elevation cut: beamwidth 25.02°, peak offset 0.01°, highest sidelobe -14.8 dB
+        calibration: 2 listed, 1 dead, 0 limited, beam -2.3 dB
+
+        """,
+    }
+
+    expect read_file(file) == measurements
+  })
+}
+
+test "an old table that's given as the calibration is still refused for its header" with scenarios {
+  with_tool(() => {
+    _ = run_command("{three} --out out")
+    result = run_command("{three} --calibration out/weights.csv --out out")
+    expect result.exit_code == 2 and result.stderr.contains("line 1: expected the header")
+  })
+}
+
 test "--attenuator-min raises a code, and leaves the rest of its line" with scenarios {
   column = "cylinder --radius 1 --rows 5 --columns 1 --row-spacing 0.5 --frequency 0.299792458"
   with_tool(() => {
