@@ -1,7 +1,9 @@
 // These tests run the real main on a simulated machine.
+import file_details
 import server/scenarios {
   CommandResult, check_concurrent, read_file, run_command, set_disk_fault, write_file,
 }
+import system
 import ./design { Design }
 import ./samples { Sketch }
 
@@ -403,6 +405,52 @@ test "a calibration file that the table would replace is refused" with scenarios
     expect result.stderr.lines()[0].contains("--calibration")
     expect saved("weights.csv") == measurements
     expect read_file("out/map.svg") is none and read_file("out/cuts.svg") is none
+  })
+}
+
+type Route = plain | dotted | absolute | linked_folder | link_to_it | link_from_it | hard_link
+
+// Puts the measurements at out/`name`, and returns another path to them.
+fn plant_measurements(name: Str, route: Route) -> Text {
+  place = system.any_path("out/{name}")
+  write_file(if route is :link_from_it { "cal.csv" } else { "out/{name}" }, measurements)
+  match route {
+    :plain => return "out/{name}"
+    :dotted => return "./out/../out//{name}"
+    :absolute => return "{io.real_path("out")}/{name}"
+    :linked_folder => return "alias/{name}"
+    :link_to_it => file_details.make_symlink(place, "cal.csv")
+    :link_from_it => file_details.make_symlink("../cal.csv", place)
+    :hard_link => file_details.make_hard_link(place, "cal.csv")
+  }
+
+  "cal.csv"
+}
+
+test "a run is refused just if a result is its calibration file, by any route" with scenarios {
+  (route, folder) = (each(Route.all), each("out", "./out/../out/", "alias"))
+  with_tool(() => {
+    // The names come from a run, so that a result that's added later is tried too.
+    _ = run_command("{three} --out first")
+    results = io.list_names("first")
+    io.make_folders("out")
+    file_details.make_symlink("out", "alias")
+
+    for name in results + ["weights.csv.old"] {
+      file = plant_measurements(name, route)
+      result = run_command("{untapered_mast} --calibration {file} --out {folder}")
+      expect io.read_text(system.any_path(file)) == measurements
+      if results.has(name) {
+        expect (result.exit_code, result.stdout) == (2, "")
+        expect result.stderr.lines()[0].contains("--calibration")
+        expect io.list_names("out") == [name]
+      } else {
+        expect (result.exit_code, result.stderr) == (0, "")
+      }
+
+      io.remove("out/{name}")
+      io.remove("cal.csv")
+    }
   })
 }
 

@@ -103,6 +103,27 @@ cmp expected.csv raised/weights.csv
 sed -n 4p raised_summary | diff counted -
 [ "$(tail -n 1 raised_summary)" = "$(tail -n 1 summary)" ]
 
+# On a real disk, and under the limits in package.stet, a result may be a link to the calibration
+# file. That's a mistake in the options, and a link to any other file still can't be saved.
+check_link() {
+  file=$1 target=$2 expected=$3 message=$4 status=0
+  rm -rf linked
+  mkdir linked
+  cp measured.csv linked/measured.csv
+  ln -s "$target" linked/weights.csv
+  "$PROGRAM" $large --cutoff 1 --calibration "$file" --out linked 2> errors || status=$?
+  [ "$status" = "$expected" ]
+  grep -q "^conformal: .*$message" errors
+  [ "$(echo linked/*)" = "linked/measured.csv linked/weights.csv" ]
+  cmp measured.csv linked/measured.csv
+}
+
+check_link measured.csv ../measured.csv 2 --calibration
+check_link measured.csv "$PWD/measured.csv" 2 --calibration
+check_link linked/measured.csv measured.csv 2 --calibration
+check_link linked/measured.csv ../linked/measured.csv 2 --calibration
+check_link measured.csv ../summary 1 weights.csv
+
 # A summary that can't be printed is a failure.
 if [ -c /dev/full ]; then
   status=0
