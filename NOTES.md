@@ -22,6 +22,7 @@
 8. A file of perfect channels gives the same table as no file.
 9. With `--attenuator-min N`, no active element has an attenuator code below N.
 10. `--attenuator-min` never lowers an attenuator code, and never changes a phase code.
+11. A run never changes the calibration file that it reads.
 
 ## Other rules
 - An element that's exactly at the cutoff stays on. Its angle and the cutoff are first rounded to
@@ -68,7 +69,9 @@ With `--calibration`:
   Rows and columns are whole numbers, counted from 0 as in weights.csv.
 - Blank lines may come before the header. A file with nothing else is refused at line 1.
 - The options are checked before the file is read.
-- The file may be in the `--out` folder, but if it has the name of a result, it's replaced like one.
+- The file is read before it's compared with the results, so one that's bad or can't be read is
+  refused for that. If a result can't be looked at, as when it's a link to some other file outside
+  the folder, the exit code is 1 and nothing is saved.
 
 With `--attenuator-min`:
 - Every working element within the horizon is active, even if its drive is 0, so none is "too weak".

@@ -95,6 +95,9 @@ CRLF, a byte-order mark, blank lines and spaces around fields are accepted. If a
 lists a channel again or one that's outside the grid, the first such line is named and nothing is
 saved.
 
+The file may be in the `--out` folder. But if it's one of the three results, however the paths are
+spelled or linked, the run exits with 2 and saves nothing.
+
 - Gains are relative to the median, in dB, of all the grid's working channels.
 - An element's *drive* is its usual amplitude divided by its channel's gain, and the strongest drive
   gets the maximum code. The channel's phase is subtracted from the element's.
@@ -159,6 +162,9 @@ after that is only tested:
 - Working out the amplitudes within the horizon. So it isn't proved that the right elements there
   are on, or that `--attenuator-min` leaves their amplitudes alone.
 - Printing the summary, and saving the table as CSV.
+
+It's also proved that nothing is saved until the calibration file has been checked against the
+results. That the check knows them under any path is only tested.
 
 Checked on every run: no amplitude is negative, infinite or NaN, and no phase is over a million
 turns. If one were, the program would stop before it saved anything. That no accepted design stops

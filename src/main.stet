@@ -13,6 +13,20 @@ import ./options { Options }
 import ./report
 import ./weights
 
+// Nothing is saved until each file that was read has been found not to be one of the results.
+claim before save_all(folder, _) {
+  every io.read(file, _) returned _ { is_a_result(file, folder) returned false }
+}
+
+claim never uses files except [io.read, is_a_result, save_all]
+
+// The names are written out, since a path with a name from data can't follow every link.
+fn is_a_result(file: Path, folder: Path) -> Bool {
+  io.is_same_file(file, "{folder}/map.svg")
+    or io.is_same_file(file, "{folder}/cuts.svg")
+    or io.is_same_file(file, "{folder}/weights.csv")
+}
+
 // Each file is replaced whole. The lock keeps two runs from leaving a mix of their files.
 fn save_all(folder: Path, files: [(Str, Text)]) {
   io.make_folders(folder)
@@ -33,6 +47,14 @@ fn main() -> u8 {
         io.Error(error) => io.report(1, "conformal: {error}")
         BadLine(bad) => io.report(2, "conformal: {file}, line {bad.number}: {bad.mistake.message}")
       }
+    }
+
+    would_be_replaced = is_a_result(file.path(), given.out.path()) catch e {
+      return io.report(1, "conformal: {e}")
+    }
+
+    if would_be_replaced {
+      return cli.report(cli.invalid("conformal", "--calibration is one of the results in --out"))
     }
 
     design.calibration = Calibration(design.grid, listed, given.max_correction_db())
