@@ -622,3 +622,49 @@ test "codes are raised after the calibration" with scenarios {
       }
   })
 }
+
+const small_ring = "cylinder --rows 1 --row-spacing 0.015 --frequency 10 --phase-codes 16"
+
+test "a tiny ripple on the main lobe's flank isn't a sidelobe" with scenarios {
+  shaping = "--radius 0.08 --columns 32 --element cos:0.75 --taper hamming"
+  (azimuth, offset) = each(("28", "-0.21"), ("28.02", "-0.23"))
+  with_tool(() => {
+    expect run_command("{small_ring} {shaping} --azimuth {azimuth} --out out") == CommandResult {
+      stdout: """
+        elements: 32
+        active: 13
+        inactive: 19 (19 beyond the horizon, 0 too weak)
+        azimuth cut: beamwidth 14.42°, peak offset {offset}°, highest sidelobe -27.5 dB
+        elevation cut: beamwidth 84.08°, peak offset 0.00°, no sidelobes
+
+        """,
+    }
+  })
+}
+
+test "two rings whose highest sidelobes depend on a shallow dip" with scenarios {
+  ring = "{small_ring} --radius 0.05 --columns 24 --out out"
+  with_tool(() => {
+    expect run_command("{ring} --taper hamming --azimuth 4") == CommandResult {
+      stdout: """
+        elements: 24
+        active: 10
+        inactive: 14 (14 beyond the horizon, 0 too weak)
+        azimuth cut: beamwidth 22.49°, peak offset -0.35°, highest sidelobe -26.9 dB
+        elevation cut: beamwidth 83.99°, peak offset 0.00°, no sidelobes
+
+        """,
+    }
+
+    expect run_command("{ring} --taper hann --azimuth 8") == CommandResult {
+      stdout: """
+        elements: 24
+        active: 9
+        inactive: 15 (14 beyond the horizon, 1 too weak)
+        azimuth cut: beamwidth 24.73°, peak offset -0.31°, highest sidelobe -23.7 dB
+        elevation cut: beamwidth 85.47°, peak offset 0.00°, no sidelobes
+
+        """,
+    }
+  })
+}
