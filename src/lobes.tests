@@ -1,6 +1,7 @@
 import ./design { Design }
 import ./far_field { Plane }
 import ./hardware { Attenuator, PhaseShifter }
+import ./model
 import ./samples { ring }
 import ./surface { Direction, Grid, Surface }
 import ./weights
@@ -45,6 +46,33 @@ test "nothing is stronger than the beam and its sidelobe admit" (a: Offset, b: O
   peak = levels[1800 + ((lobes.peak_offset * 10.0).round().to_int() else panic("it's an angle"))]
   admitted_db = max(lobes.sidelobe_db else 0.0, 0.0)
   expect decibels((levels.max() else panic("it isn't empty")) / peak) <= admitted_db + 0.05
+}
+
+// A level that's some steps of 3 dB below the beam's, and then some ripples of 0.03 dB. So a dip is
+// often just over or just under 0.1 dB, and a sample just inside or outside the half-power points.
+type Depth { steps: Steps, ripples: Ripples }
+type Steps = Int where 0 <= it <= 2
+type Ripples = Int where 0 <= it <= 7
+
+test "the sidelobe is the highest peak with a dip of over 0.1 dB each way" (depths: List<Depth>) {
+  // These go once around the circle from the beam, and end at it again.
+  around: List<F64> =
+    [0.0] + depths.map(depth => -3.0 * F64(depth.steps) - 0.03 * F64(depth.ripples)) + [0.0]
+  size = around.size - 1
+  levels = List.filled_by(size, i => model.from_db(around[(i - size / 2).floor_mod(size)]))
+
+  var highest: F64? = none
+  for index in 1..size {
+    level = around[index]
+    is_peak = level >= around[index - 1] and level >= around[index + 1]
+    is_parted = [around[..index], around[index + 1..]].all(way => {
+      way.any(db => db < -3.0103) and way.any(db => db < level - 0.1)
+    })
+
+    if is_peak and is_parted { highest = max(highest else level, level) }
+  }
+
+  expect measure(levels)?.sidelobe_db.map(db => db.round_to(6)) == highest.map(db => db.round_to(6))
 }
 
 test "a broad lobe that's finely sampled isn't its own sidelobe" {
