@@ -46,6 +46,7 @@
 - The main lobe is the one that holds the steering direction, so a higher grating lobe is reported
   as a sidelobe above 0 dB. Beamwidths are between the half-power points. A second peak between
   those is a sidelobe only if it's more than 0.05 dB higher than the beam's.
+- A lobe that's 180 dB or more below the cut's highest point is taken for rounding error.
 - A cone whose top row is at or past its tip is refused. Elements that overlap aren't.
 - So that the arithmetic holds, lengths are from 1e-9 to 1e9 m, codes fit in 32 bits, and the surface
   is at most 100,000 wavelengths across. The number of elements is limited only by memory.

@@ -56,6 +56,14 @@ columns are centered on +x. Azimuth runs from +x toward +y, and elevation toward
   takes a cutoff over 90 and either `taper-only`, or `matched` with a pattern that radiates
   backward. On a mast that's steered 30° up, `taylor:30` then gets as little as -12 dB.
 
+## What counts as a sidelobe
+A peak outside the main lobe's half-power points is a sidelobe only if the pattern dips more than
+0.1 dB below it on each way round to the main lobe. So **a shoulder on the main lobe isn't counted,**
+however high it is. Look for one in cuts.svg.
+
+A cut is sampled at least every 0.1°, so **a dip very near 0.1 dB may go either way.** So may a notch
+that's narrower than the samples. `cos:0.25` elements can make one that's 0.2 dB deep.
+
 ## A lowest attenuator code
 With `--attenuator-min N`, an element whose drive rounds to a code below N gets N instead, even if
 it rounds to 0. That's after any calibration, and nothing is rescaled. Elements beyond the horizon
@@ -180,6 +188,7 @@ The tests check these, which aren't proved:
   `calibration` line, by hand and mostly against the same model.
 - That perfect channels give the same table as no file, on generated designs.
 - The calibration file, by reading back generated ones, and with each kind of mistake.
-- The beamwidths and sidelobes, on patterns whose answers are known.
+- The beamwidths and sidelobes, on patterns whose answers are known, and the 0.1 dB rule on
+  generated ones.
 - The CSV and the pictures, by reading them back.
 - The command line and the saving of files, with a failing disk and with two runs at once.

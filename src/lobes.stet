@@ -7,6 +7,10 @@ const noise = 1e-9
 // A sample can be this far below its lobe's peak, so a smaller difference between lobes is a tie.
 const sampling_error_db = 0.05
 
+// A peak is a sidelobe only if the pattern dips further than this below it, on each way round to
+// the main lobe. Whether the samples catch a shallower ripple is a matter of luck.
+const sidelobe_dip_db = 0.1
+
 pub data Lobes {
   peak_offset: F64,   // from the steering direction to the main lobe's peak, in degrees
   width: F64,         // between the half-power points, in degrees
@@ -21,12 +25,14 @@ pub fn measure(levels: [F64]) -> Lobes? {
   strongest = try levels.max()
   circle = Circle { levels, tolerance: noise * strongest }
   top = circle.climb(levels.size / 2)
-  (left_half, left_null) = try circle.descend(top, -1)
-  (right_half, right_null) = try circle.descend(top, 1)
+  (left_half, left_rise) = try circle.descend(top, -1)
+  (right_half, right_rise) = try circle.descend(top, 1)
 
-  outside = (top + right_null + 1, top - left_null + levels.size)
+  // The highest sample between the two rises is at least as far above each one's dip.
   var highest: F64? = none
-  for index in outside.0..outside.1 { highest = max(highest else 0.0, circle.at(index)) }
+  for index in top + right_rise..=top - left_rise + levels.size {
+    if circle.at(index) > (highest else circle.tolerance) { highest = circle.at(index) }
+  }
 
   // A ripple between the half-power points is part of the main lobe, unless it's the higher one.
   if decibels(strongest / circle.at(top)) > sampling_error_db { highest = strongest }
@@ -62,7 +68,8 @@ fn Circle.vertex(self, top: Int) -> F64 {
 }
 
 // Walks down one side of a lobe, and returns how many samples away its half-power point is, and the
-// first minimum after that. Returns none if there's no half-power point.
+// first sample after that to rise out of a dip by enough for a sidelobe. Returns none if there's no
+// half-power point.
 fn Circle.descend(self, top: Int, step: Int) -> (F64, Int)? {
   half_power = @at(top) / F64(2.0).sqrt()
   var distance = 1
@@ -73,6 +80,13 @@ fn Circle.descend(self, top: Int, step: Int) -> (F64, Int)? {
 
   (above, below) = (@at(top + step * (distance - 1)), @at(top + step * distance))
   crossing = F64(distance - 1) + (above - half_power) / (above - below)
-  while distance < @levels.size and not @rises(top + step * distance, step) { distance += 1 }
+
+  enough = F64(10.0).pow(sidelobe_dip_db / 20.0)
+  var dip = below
+  while distance < @levels.size and @at(top + step * distance) <= dip * enough {
+    dip = min(dip, @at(top + step * distance))
+    distance += 1
+  }
+
   (crossing, distance)
 }
