@@ -668,3 +668,34 @@ test "two rings whose highest sidelobes depend on a shallow dip" with scenarios 
     }
   })
 }
+
+const one_column = "cylinder --radius 0.15 --rows 12 --columns 1 --row-spacing 0.015 --frequency 10"
+
+test "a beam that's 70 degrees off isn't reported as on target" with scenarios {
+  with_tool(() => {
+    expect run_command("{one_column} --element cos:20 --azimuth 70 --out out") == CommandResult {
+      stdout: """
+        elements: 12
+        active: 12
+        inactive: 0 (0 beyond the horizon, 0 too weak)
+        azimuth cut: beamwidth 21.27°, peak offset -70.00°, no sidelobes
+        elevation cut: beamwidth 7.92°, peak offset 0.00°, highest sidelobe -17.9 dB
+
+        """,
+    }
+  })
+}
+
+test "the beam is found from the faintest field, and not from none" with scenarios {
+  (steering, expected) = each(
+    ("cos:700 --azimuth 69", "beamwidth 3.61°, peak offset -69.00°, no sidelobes"),
+    ("cos:20 --azimuth 90", "no beam"),
+    ("cos:1 --azimuth 90", "no beam"),
+    ("cardioid --azimuth 180", "no beam"),
+  )
+  all_on = "--weighting taper-only --cutoff 180"
+  with_tool(() => {
+    result = run_command("{one_column} {all_on} --element {steering} --out out")
+    expect result.stdout.lines()[3] == "azimuth cut: {expected}"
+  })
+}
