@@ -23,6 +23,8 @@
 9. With `--attenuator-min N`, no active element has an attenuator code below N.
 10. `--attenuator-min` never lowers an attenuator code, and never changes a phase code.
 11. A run never changes the calibration file that it reads.
+12. A cut's beamwidth and peak offset are measured from the top of the lobe that holds the steering
+    direction.
 
 ## Other rules
 - An element that's exactly at the cutoff stays on. Its angle and the cutoff are first rounded to
@@ -42,10 +44,14 @@
   the beam, whatever the cutoff, unless `--attenuator-min` raises it.
 - A `cos` pattern is silent at exactly 90 degrees from its boresight, even `cos:0`.
 - If no element is active, the table of zeros is still saved, the cuts say "no beam" and the exit
-  code is 0. They also say that of a pattern that never falls to half power.
-- The main lobe is the one that holds the steering direction, so a higher grating lobe is reported
-  as a sidelobe above 0 dB. Beamwidths are between the half-power points. A second peak between
-  those is a sidelobe only if it's more than 0.05 dB higher than the beam's.
+  code is 0. They also say that of a pattern that never falls to half power, and of one with no
+  field in the steering direction: at a null, at the very edge of a lobe, or where the field is too
+  small for a float.
+- The main lobe is the one that holds the steering direction, however far down its flank that is. So
+  a higher grating lobe is reported as a sidelobe above 0 dB. Beamwidths are between the half-power
+  points. A second peak between those is a sidelobe only if it's more than 0.05 dB higher than the
+  beam's. No figure is ever infinite.
+- A stretch of a cut that's level to 1e-9 for 0.1° counts as a lobe's top.
 - A lobe that's 180 dB or more below the cut's highest point is taken for rounding error.
 - A cone whose top row is at or past its tip is refused. Elements that overlap aren't.
 - So that the arithmetic holds, lengths are from 1e-9 to 1e9 m, codes fit in 32 bits, and the surface

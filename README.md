@@ -56,7 +56,11 @@ columns are centered on +x. Azimuth runs from +x toward +y, and elevation toward
   takes a cutoff over 90 and either `taper-only`, or `matched` with a pattern that radiates
   backward. On a mast that's steered 30° up, `taylor:30` then gets as little as -12 dB.
 
-## What counts as a sidelobe
+## Beamwidths and sidelobes
+A cut's main lobe is the one that holds the steering direction, however far down its flank that is.
+The beamwidth, the peak offset and the sidelobe are measured from its top. With no field in that
+direction, the cut says `no beam`.
+
 A peak outside the main lobe's half-power points is a sidelobe only if the pattern dips more than
 0.1 dB below it on each way round to the main lobe. So **a shoulder on the main lobe isn't counted,**
 however high it is. Look for one in cuts.svg.
@@ -188,7 +192,7 @@ The tests check these, which aren't proved:
   `calibration` line, by hand and mostly against the same model.
 - That perfect channels give the same table as no file, on generated designs.
 - The calibration file, by reading back generated ones, and with each kind of mistake.
-- The beamwidths and sidelobes, on patterns whose answers are known, and the 0.1 dB rule on
-  generated ones.
+- The beamwidths and sidelobes, on patterns whose answers are known. On generated ones, the 0.1 dB
+  rule, that a faint or far-off lobe is measured from its top, and that no figure is infinite.
 - The CSV and the pictures, by reading them back.
 - The command line and the saving of files, with a failing disk and with two runs at once.

@@ -82,7 +82,9 @@ test "the close-up takes in three beamwidths to each side, in a round number of 
 }
 
 test "the close-up widens for a peak that's off the steering direction" {
-  expect close_span(Cut { ..spikes[0], coded: spike(-1, 1.0) }) == 3.0
+  var coded = spike(-1, 1.0)
+  coded[180] = 0.01  // With no field in the steering direction, there would be no beam.
+  expect close_span(Cut { ..spikes[0], coded }) == 3.0
 }
 
 test "a plot goes at least 20 dB below a Taylor taper's sidelobes" (level: taper.SidelobeDb) {
