@@ -40,6 +40,11 @@ pub fn Attenuator.code(self, amplitude: F64) -> Int {
     (F64(result) - amplitude * F64(@max_code)).abs() <= 0.5 + 1e-15 * F64(@max_code)
   }
 
+  // A tie goes up, even if rounding the amplitude to 12 places has left it short of halfway.
+  claim if @step_db is none and 0.0 < amplitude < 1.0 and result < @max_code {
+    (amplitude + 5e-13) * F64(@max_code) < F64(result) + 0.5
+  }
+
   // On either scale, the amplitude is between the levels that are half a code to each side.
   claim if 0.0 < amplitude < 1.0 {
     (result == 0 or amplitude >= @level(F64(result) - 0.5))

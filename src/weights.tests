@@ -1,7 +1,8 @@
 import ./calibration { Reading }
 import ./hardware { Attenuator, MaxCode }
 import ./model
-import ./samples { Extreme, Sketch, Survey, calibrated, ring, with_min_code }
+import ./samples { Extreme, Few, Sketch, Survey, calibrated, ring, with_min_code }
+import ./surface { Direction, Grid, Surface }
 
 test "a ring's codes, worked out by hand" {
   weights = compute(Design { ..ring, weighting: :matched }).weights[3..10]
@@ -168,4 +169,90 @@ test "a lowest code changes only the low attenuator codes of working elements in
 
     expect raised[index] == Weight { ..before, attenuator_code: expected }
   }
+}
+
+type Tenths = Int where -1000 <= it <= 1000
+type StepFifths = Int where 1 <= it <= 15
+
+test "any gain that's measured to 0.1 dB gets the nearest step, and a tie the higher" (
+  first: Tenths,
+  second: Tenths,
+  fifths: StepFifths,
+) {
+  // The two elements are mirrored, so only their gains set them apart.
+  pair = Design {
+    ..ring,
+    grid: Grid { rows: 1, columns: 2, row_spacing: 0.5, arc: 90.0 },
+    beam: Direction { azimuth: 0.0, elevation: 0.0 },
+    attenuator: Attenuator { max_code: 255, step_db: F64(fifths) / 5.0 },
+  }
+
+  readings: List<Reading?> = [first, second].map(tenths => :working(F64(tenths) / 10.0, 0.0))
+  expected = [first, second].map(tenths => {
+    max(255 - (tenths - min(first, second) + fifths - 1) / (2 * fifths), 0)
+  })
+
+  expect attenuator_codes(calibrated(pair, readings, max_correction: 100.0)) == expected
+}
+
+// Returns the linear code that's nearest to a fraction, in whole numbers. A tie goes up.
+fn nearest_code(max_code: Int, numerator: Int, denominator: Int) -> Int {
+  (2 * max_code * numerator + denominator) / (2 * denominator)
+}
+
+type Rows = Int where 1 <= it <= 300
+
+test "a cone's rows get the nearest linear codes, and a tie the higher, however many are dead" (
+  dead: Rows?,
+  working: Few,
+  max_code: Rows,
+) {
+  // The rows stop one short of the tip, so their amplitudes fall in equal steps toward 0.
+  rows = (dead else 0) + working
+  cone = Design {
+    ..ring,
+    surface: Surface { radius: 0.01 * F64(rows), half_angle: 30.0 },
+    grid: Grid { rows, columns: 1, row_spacing: 0.02, arc: 1.0 },
+    attenuator: Attenuator { max_code },
+  }
+
+  readings: List<Reading?> =
+    List.filled_by(rows, row => if row < rows - working { :dead } else { none })
+  expect attenuator_codes(if dead is none { cone } else { calibrated(cone, readings) })[rows
+      - working..]
+    == List.filled_by(working, row => nearest_code(max_code, working - row, working))
+}
+
+test "a tie that comes from a taper or an element's pattern goes to the higher code" {
+  column = Design { ..ring, grid: Grid { rows: 3, columns: 1, row_spacing: 0.5 } }
+
+  // Three elements, at -45, 0 and 45 degrees.
+  fan = Design {
+    ..ring,
+    grid: Grid { rows: 1, columns: 3, row_spacing: 0.5, arc: 135.0 },
+    beam: Direction { azimuth: 0.0, elevation: 0.0 },
+    weighting: :matched,
+  }
+
+  // The first element's drive is this fraction.
+  boosted: List<Reading?> = [none, none, :working(-20.0, 0.0)]
+  (design, numerator, denominator) = each(
+    (Design { ..column, taper: :cosine }, 1, 2),
+    (Design { ..column, taper: :hann }, 1, 4),
+    (Design { ..column, taper: :hamming }, 31, 100),
+    (calibrated(Design { ..column, taper: :hann }, boosted, max_correction: 20.0), 1, 10),
+    (Design { ..fan, pattern: :cosine(2.0, 2.0) }, 1, 2),
+    (Design { ..fan, pattern: :cosine(14.0, 14.0) }, 1, 128),
+    (Design { ..fan, pattern: :cosine(28.0, 28.0) }, 1, 16_384),
+  )
+  for max_code in [denominator / 2, denominator / 2 * 7] {
+    expect attenuator_codes(Design { ..design, attenuator: Attenuator { max_code } })[0]
+      == nearest_code(max_code, numerator, denominator)
+  }
+}
+
+test "a drive that misses halfway by more than rounding isn't a tie" {
+  (gain, code) = each((1.500000001, 29), (30.500000001, 0))
+  design = Design { ..ring, attenuator: Attenuator { max_code: 31, step_db: 1.0 } }
+  expect attenuator_codes(calibrated(design, [none, none, :working(gain, 0.0), none]))[6] == code
 }
