@@ -25,6 +25,7 @@
 11. A run never changes the calibration file that it reads.
 12. A cut's beamwidth and peak offset are measured from the top of the lobe that holds the steering
     direction.
+13. A drive that's halfway between two attenuator codes gets the higher one.
 
 ## Other rules
 - An element that's exactly at the cutoff stays on. Its angle and the cutoff are first rounded to
@@ -35,7 +36,8 @@
 - Amplitudes are rounded to 1e-12 of the strongest, so an element that's more than 246 dB down is too
   weak on any attenuator. So is one whose gain toward the beam is too small for a float, unless the
   weighting is `taper-only`.
-- The strongest drive gets the maximum code. A tie between two codes goes to the higher one.
+- The strongest drive gets the maximum code. If the codes are so close that a drive ties with
+  several, it gets the highest.
 - Phases are relative to the point on the axis at row 0. An inactive element still has its phase code.
 - The taper spans the elements that the cutoff and the weighting leave on, and half a spacing beyond
   them. Its height is that of their outline as the beam sees it, straight above and below each
@@ -67,8 +69,9 @@ With `--calibration`:
   `--max-correction` above that.
 - A channel's distance below the median and `--max-correction` are rounded to 1e-9 dB before they're
   compared, so that -7.1 is exactly 6 below -1.1.
-- Drives are rounded to 1e-12 of the strongest, as amplitudes are. No calibration switches on an
-  element whose amplitude is 0, but it can lift one that was too weak for code 1.
+- Drives come from the unrounded amplitudes, and are then rounded to 1e-12 of the strongest. No
+  calibration switches on an element whose amplitude rounds to 0, but it can lift one that was too
+  weak for code 1.
 - A channel that's far above the median can be left "too weak" for code 1. It still counts toward
   `beam`, which is measured before quantizing.
 - A channel that's beyond the horizon still counts toward the median, and has its phase corrected.

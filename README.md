@@ -149,8 +149,8 @@ the drive.
 - Every amplitude is from 0 to 1, and every attenuator code from 0 to the maximum. The strongest
   element gets the maximum, unless every amplitude is 0.
 - A weaker element never gets a higher attenuator code than a stronger one.
-- Each attenuator code is the nearest one to its amplitude, unless it was raised. Which way a tie
-  goes isn't proved.
+- Each attenuator code is the nearest one to its amplitude, unless it was raised. A tie goes to
+  the higher code, and an amplitude of 0 rounds to code 0.
 - With `--attenuator-min N`, every working element within the horizon is active, with a code of at
   least N. A code that would round to less becomes N, and the others stay as they round.
 - `--attenuator-min` never changes a phase code.
@@ -162,8 +162,10 @@ the drive.
 - The summary's counts of elements are the table's. `active` counts the nonzero attenuator codes,
   `inactive` the rest, and `raised` the codes that were raised.
 
-"Nearest" and "half a phase code" allow for rounding: 1e-15 of the maximum on a linear attenuator,
-and for a phase, a millionth of a code plus 1e-15 of the phase before it's wrapped.
+"Nearest" allows for the program's rounding. On both kinds of attenuator, an amplitude is a tie if
+it's short of halfway by at most 5e-13 of full amplitude plus 1e-11 of the halfway level. That's
+under a millionth of a dB down to -100 dB, and 0.04 dB at -200 dB. "Half a phase code" allows for a
+millionth of a code, plus 1e-15 of the phase before it's wrapped.
 
 **The proofs cover the step from computed angles and amplitudes to codes.** What comes before and
 after that is only tested:
@@ -172,7 +174,8 @@ after that is only tested:
 - Working out the positions, the angles from the beam, the wavelength, and the level of each code
   with `--attenuator-step`.
 - Working out the amplitudes within the horizon. So it isn't proved that the right elements there
-  are on, or that `--attenuator-min` leaves their amplitudes alone.
+  are on, that `--attenuator-min` leaves their amplitudes alone, or that one that should be
+  halfway between two codes comes out near enough to be a tie.
 - Printing the summary, and saving the table as CSV.
 
 It's also proved that nothing is saved until the calibration file has been checked against the

@@ -75,9 +75,15 @@ pub fn excite(design: Design) -> List<Excitation> {
   elements = surface.place(design.surface, design.grid)
   in_use = elements.filter(element => untapered(design, element) > 0.0)
   aperture = Aperture.of(design, in_use)
-  amplitudes = normalize(elements.map(element => strength(design, aperture, element)))
+  strengths = elements.map(element => strength(design, aperture, element))
+  amplitudes = normalize(strengths)
+
+  // A drive is rounded only once. A calibration would magnify the rounding of its amplitude, by
+  // enough to take it off a tie between two codes.
+  strongest = strengths.max() else 0.0
   drives = normalize(List.filled_by(elements.size, index => {
-    drive(amplitudes[index], design.channel(elements[index]))
+    unrounded = if amplitudes[index] == 0.0 { 0.0 } else { strengths[index] / strongest }
+    drive(unrounded, design.channel(elements[index]))
   }))
 
   List.filled_by(elements.size, index => {

@@ -1,5 +1,5 @@
 import ./model
-import ./samples { Sketch, ring }
+import ./samples { Sketch, Survey, ring }
 import ./surface { Grid, Surface }
 
 fn amplitudes(design: Design) -> List<F64> {
@@ -150,5 +150,25 @@ test "amplitudes match a plain model of each weighting" (sketch: Sketch) {
   for index, excited in all {
     relative_to_strongest = if strongest > 0.0 { expected[index] / strongest } else { 0.0 }
     expect excited.amplitude.is_near(relative_to_strongest, 1e-9)
+  }
+}
+
+test "a drive is the unrounded amplitude over its channel's gain" (sketch: Sketch, survey: Survey) {
+  design = sketch.design()
+  (plain, channels) = (excite(design), model.channels(design, survey))
+  elements = plain.map(excited => excited.element)
+  aperture = Aperture.of(design, elements.filter(element => untapered(design, element) > 0.0))
+  strengths = elements.map(element => F64(strength(design, aperture, element)))
+  full = strengths.max() else panic("a grid isn't empty")
+  drives = List.filled_by(plain.size, index => {
+    channel = channels[index] else return 0.0
+    if plain[index].amplitude == 0.0 { return 0.0 }
+    strengths[index] / full / model.from_db(channel.corrected_db)
+  })
+
+  strongest = drives.max() else panic("a grid isn't empty")
+  for index, excited in excite(survey.of(design)) {
+    expected = if strongest > 0.0 { drives[index] / strongest } else { 0.0 }
+    expect excited.amplitude.is_near(expected, 1e-12)
   }
 }

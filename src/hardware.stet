@@ -23,10 +23,14 @@ fn Attenuator.level(self, position: F64) -> F64 {
   F64(10.0).pow((position - F64(@max_code)) * step_db / 20.0)
 }
 
-// Whether an amplitude is nearer to this code, or to one above it, than to the code below.
+// The lowest amplitude that counts as halfway from the code below to this one. A drive is rounded
+// to 12 places, and the angles and positions that it comes from can take off a little more.
+fn Attenuator.threshold(self, code: Int) -> F64 { @level(F64(code) - 0.5) * (1.0 - 1e-11) - 5e-13 }
+
+// Whether an amplitude is at least as near to this code, or to one above it, as to the code below.
 fn Attenuator.reaches(self, amplitude: F64, code: Int) -> Bool {
   // However the level rounds or underflows, full amplitude reaches it and silence doesn't.
-  amplitude >= 1.0 or (amplitude > 0.0 and amplitude >= @level(F64(code) - 0.5))
+  amplitude >= 1.0 or (amplitude > 0.0 and amplitude >= @threshold(code))
 }
 
 // Returns the nearest code on the attenuator's scale. A tie goes to the higher one.
@@ -35,9 +39,10 @@ pub fn Attenuator.code(self, amplitude: F64) -> Int {
   claim if amplitude <= 0.0 { result == 0 }
   claim if amplitude >= 1.0 { result == @max_code }
 
-  // On a linear scale, it's off by at most half a code, and the rounding of a float.
+  // On a linear scale, it's off by at most half a code, and the rounding that makes a tie.
   claim if @step_db is none and 0.0 <= amplitude <= 1.0 {
-    (F64(result) - amplitude * F64(@max_code)).abs() <= 0.5 + 1e-15 * F64(@max_code)
+    (F64(result) - amplitude * F64(@max_code)).abs()
+      <= 0.5 + (5.1e-13 + 1e-11 * amplitude) * F64(@max_code)
   }
 
   // A tie goes up, even if rounding the amplitude to 12 places has left it short of halfway.
@@ -45,10 +50,12 @@ pub fn Attenuator.code(self, amplitude: F64) -> Int {
     (amplitude + 5e-13) * F64(@max_code) < F64(result) + 0.5
   }
 
-  // On either scale, the amplitude is between the levels that are half a code to each side.
+  // On either scale, the amplitude is between the levels that are half a code to each side, once
+  // that rounding is taken off them.
   claim if 0.0 < amplitude < 1.0 {
-    (result == 0 or amplitude >= @level(F64(result) - 0.5))
-      and (result == @max_code or not amplitude >= @level(F64(result + 1) - 0.5))
+    (result == 0 or amplitude >= @level(F64(result) - 0.5) * (1.0 - 1e-11) - 5e-13)
+      and (result == @max_code
+        or not amplitude >= @level(F64(result + 1) - 0.5) * (1.0 - 1e-11) - 5e-13)
   }
 
   @search(amplitude, 0, @max_code)

@@ -24,7 +24,10 @@ test "a stepped code is within half a step in dB" (max_code: MaxCode, step: u8, 
   code = Attenuator { max_code, step_db }.code(from_db(-loss_db))
   steps_too_low = F64(max_code - code) - loss_db / step_db
   expect steps_too_low <= 0.500001
-  expect code == 0 or steps_too_low >= -0.500001
+
+  // A drive that's 5e-13 short of a tie goes up, and far down the scale that's part of a step.
+  rounding_db = 20.0 * (1.0 + 5e-13 / from_db(-loss_db)).log10()
+  expect code == 0 or steps_too_low >= -0.500001 - rounding_db / step_db
 }
 
 test "each code's own amplitude gives that code" {

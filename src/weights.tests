@@ -82,24 +82,16 @@ test "a calibrated ring's codes, worked out by hand" {
   expect weights.map(weight => weight.phase_code) == [16, 17, 0, 9, 32]
 }
 
-test "a drive is the uncalibrated amplitude over its channel's gain" (
+test "no calibration switches on an element that's off, or changes a dead one's phase" (
   sketch: Sketch,
   survey: Survey,
 ) {
   design = sketch.design()
   (plain, channels) = (compute(design).weights, model.channels(design, survey))
-  drives = List.filled_by(plain.size, index => {
-    channel = channels[index] else return 0.0
-    plain[index].exact.amplitude / model.from_db(channel.corrected_db)
-  })
-
-  strongest = drives.max() else panic("a grid isn't empty")
   for index, weight in compute(survey.of(design)).weights {
-    expected = if strongest > 0.0 { drives[index] / strongest } else { 0.0 }
-    expect weight.exact.amplitude.is_near(expected, 1e-9)
     if channels[index] is none or plain[index].status(design) == :beyond_horizon {
       expect weight.attenuator_code == 0
-    } else if drives[index] == 0.0 {
+    } else if plain[index].exact.amplitude == 0.0 {
       expect weight.attenuator_code == (design.attenuator.min_code else 0)
     }
 
