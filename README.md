@@ -48,13 +48,17 @@ columns are centered on +x. Azimuth runs from +x toward +y, and elevation toward
 | `--calibration` | A file of measured and dead channels to correct the codes for |
 | `--max-correction` | The most that a weak channel is boosted by, from 0 to 100 dB, and 6 by default. It needs `--calibration` |
 
-**A taper's sidelobes aren't guaranteed,** so check the summary. Two kinds of design can miss them:
+**A taper's sidelobes aren't guaranteed,** so check the summary. These kinds of design can miss them,
+and **the list isn't complete:**
 
 - **Cones.** The taper runs across and up, and a cone's aperture is curved or hollow. With
   `taylor:30`, a 20° cone gets about -24 dB from the side and -17 dB along its axis.
 - **Elements that are on but face away** from the beam, since they still count in the taper. That
   takes a cutoff over 90 and either `taper-only`, or `matched` with a pattern that radiates
   backward. On a mast that's steered 30° up, `taylor:30` then gets as little as -12 dB.
+- **Narrow elements.** The mast above gets -20.2 dB from `taylor:30` with `--element cos:3`.
+- **Elements that radiate backward,** even if they all face the beam. With `--element isotropic
+  --arc 120 --columns 24`, and steered straight ahead, the mast gets -10.7 dB.
 
 ## Beamwidths and sidelobes
 A cut's main lobe is the one that holds the steering direction, however far down its flank that is.

@@ -54,6 +54,13 @@ azimuth cut: beamwidth 6.72°, peak offset 0.00°, highest sidelobe -28.3 dB
 elevation cut: beamwidth 10.96°, peak offset -0.21°, highest sidelobe -29.0 dB
 END
 
+# README.md warns that these two miss their taper's sidelobes.
+mast="cylinder --radius 0.15 --rows 12 --row-spacing 0.015 --frequency 10 --taper taylor:30"
+"$PROGRAM" $mast --columns 64 --azimuth 40 --elevation 15 --element cos:3 --out mast > summary
+grep -q '^azimuth cut: .* sidelobe -20\.2 dB$' summary
+"$PROGRAM" $mast --columns 24 --arc 120 --element isotropic --out mast > summary
+grep -q '^azimuth cut: .* sidelobe -10\.7 dB$' summary
+
 # A large array with every channel listed, last first. The gains are from -3 to 3 dB, so none is
 # limited, and each element should put out just what it would with no calibration.
 awk 'BEGIN {
