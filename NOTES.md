@@ -1,11 +1,11 @@
 # Notes
 
 ## Open questions
-1. The ticket for `--attenuator-min` raises every code that's below N, even 0. Rules 1 and 7 below
-   outrank that, so an element beyond the horizon and a dead channel stay at 0. Is that as meant?
-2. Should `--attenuator-min` raise an element whose drive is exactly 0? It does, by the ticket's
-   words. So with a cutoff of 90 or more, it switches on elements that `equalize` or `matched` had
-   left off for facing away from the beam. A cutoff under 90 keeps them off.
+1. A calibration path that's itself a link from inside `--out` to a file outside it can't be read, so
+   it's refused with 1, even if it has a result's name. Should that be 2?
+2. "No field at all" is taken to include the very edge of a lobe, such as `cos:1` steered 90° off,
+   and a null between two lobes. Those say "no beam", though a lobe is right beside them. Is that as
+   meant?
 
 ## Rules that must always hold
 1. An element that faces further from the beam than the horizon cutoff gets attenuator code zero,
@@ -18,7 +18,7 @@
 5. The reported number of active elements is the number of nonzero attenuator codes in the table.
 6. The beam points where I steered it: in that direction, every active element's signal arrives in
    step through its measured channel, to within half a phase code.
-7. A dead channel is never on.
+7. A dead channel is never on, even with `--attenuator-min`.
 8. A file of perfect channels gives the same table as no file.
 9. With `--attenuator-min N`, no active element has an attenuator code below N.
 10. `--attenuator-min` never lowers an attenuator code, and never changes a phase code.
@@ -85,7 +85,8 @@ With `--calibration`:
 
 With `--attenuator-min`:
 - Every working element within the horizon is active, even if its drive is 0, so none is "too weak".
-  The taper doesn't move to take in one that the weighting had switched off.
+  With a cutoff of 90 or more, that includes those that `equalize` or `matched` had left off for
+  facing away from the beam. The taper doesn't move to take them in.
 - The map's bar of attenuator colors starts at N. Each code keeps its color.
 - Both curves of a cut are drawn against the higher of their peaks. So where raising strengthens the
   beam, the curve before quantizing keeps its values but sits lower in the picture.
