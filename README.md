@@ -112,7 +112,8 @@ lists a channel again or one that's outside the grid, the first such line is nam
 saved.
 
 The file may be in the `--out` folder. But if it's one of the three results, however the paths are
-spelled or linked, the run exits with 2 and saves nothing.
+spelled or linked, the run exits with 2 and saves nothing. A file that's bad or can't be read is
+refused for that first.
 
 - Gains are relative to the median, in dB, of all the grid's working channels.
 - An element's *drive* is its usual amplitude divided by its channel's gain, and the strongest drive
