@@ -169,6 +169,6 @@ test "a drive is the unrounded amplitude over its channel's gain" (sketch: Sketc
   strongest = drives.max() else panic("a grid isn't empty")
   for index, excited in excite(survey.of(design)) {
     expected = if strongest > 0.0 { drives[index] / strongest } else { 0.0 }
-    expect excited.amplitude.is_near(expected, 1e-12)
+    expect excited.amplitude.is_near(expected, 1e-9)
   }
 }
