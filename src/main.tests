@@ -17,6 +17,20 @@ fn with_tool(scene: fn()) {
 
 fn saved(name: Str) -> Text { read_file("out/{name}") else panic("{name} wasn't saved") }
 
+// Returns every name on the disk, and each file's text.
+fn disk_contents() -> List<(Text, Text?)> {
+  io.walk(".", enter: _ => true).map(entry => (entry.name, read_file(entry.name)))
+}
+
+// A run that's refused gives its reason first, prints no summary and leaves the disk as it was.
+fn check_refused(arguments: Str, exit_code: Int, reason: Str) {
+  before = disk_contents()
+  result = run_command(arguments)
+  expect (result.exit_code, result.stdout) == (exit_code, "")
+  expect result.stderr.lines()[0].contains(reason)
+  expect disk_contents() == before
+}
+
 test "a small array's table and counts, worked out by hand" with scenarios {
   with_tool(() => {
     result = run_command("{three} --azimuth 30 --out out")
@@ -197,28 +211,19 @@ table Mistake         | arguments: Str                                | message:
 
 test "a mistake in the options is refused, and nothing is saved" with scenarios {
   mistake = each(Mistake.all)
-  with_tool(() => {
-    result = run_command("{three} {mistake.arguments} --out out")
-    expect (result.exit_code, result.stdout) == (2, "")
-    expect result.stderr.contains(mistake.message)
-    expect read_file("out/weights.csv") is none
-  })
+  with_tool(() => check_refused("{three} {mistake.arguments} --out out", 2, mistake.message))
 }
 
 test "a cone needs a half angle, and room for its rows" with scenarios {
   cone = "cone --radius 1 --rows 3 --columns 4 --row-spacing 1 --frequency 1 --out out"
   with_tool(() => {
-    expect run_command(cone).stderr.contains("a cone needs --half-angle")
-    expect run_command("{cone} --half-angle 30").stderr.contains("at or past the cone's tip")
+    check_refused(cone, 2, "a cone needs --half-angle")
+    check_refused("{cone} --half-angle 30", 2, "at or past the cone's tip")
   })
 }
 
 test "results that can't be saved aren't reported" with scenarios {
-  with_tool(() => {
-    result = run_command("{three} --out a-file")
-    expect (result.exit_code, result.stdout) == (1, "")
-    expect result.stderr.contains("a-file")
-  })
+  with_tool(() => check_refused("{three} --out a-file", 1, "a-file"))
 }
 
 fn saved_files() -> List<Text> {
@@ -366,19 +371,14 @@ test "there's no beam if every channel in view is dead" with scenarios {
   })
 }
 
-fn has_saved_nothing() -> Bool {
-  ["map.svg", "cuts.svg", "weights.csv"].all(name => read_file("out/{name}") is none)
-}
-
 test "a calibration file's first bad line is named, and nothing is saved" with scenarios {
   (file, message) = each(
     ("{header}\n1,13,-2,40\n\n2,12,0,0\n1,13,dead,\n", "line 5: the channel is already listed"),
     ("{header}\n3,23,0,0\n4,0,0,0\n0,0,loud,0\n", "line 3: the channel is outside the grid"),
   )
   with_tool(() => {
-    result = run_calibrated(steered_mast, file)
-    expect (result.exit_code, result.stdout) == (2, "")
-    expect result.stderr.contains(message) and has_saved_nothing()
+    write_file("cal.csv", file)
+    check_refused("{steered_mast} --calibration cal.csv --out out", 2, message)
   })
 }
 
@@ -386,9 +386,7 @@ test "a calibration file that can't be read is named, and nothing is saved" with
   name = each("cal.csv", "folder", "a-file/cal.csv")
   with_tool(() => {
     write_file("folder/other.csv", header)
-    result = run_command("{steered_mast} --calibration {name} --out out")
-    expect (result.exit_code, result.stdout) == (1, "")
-    expect result.stderr.contains(name) and has_saved_nothing()
+    check_refused("{steered_mast} --calibration {name} --out out", 1, name)
   })
 }
 
@@ -400,11 +398,8 @@ const untapered_mast =
 test "a calibration file that the table would replace is refused" with scenarios {
   with_tool(() => {
     write_file("out/weights.csv", measurements)
-    result = run_command("{untapered_mast} --calibration out/weights.csv --out ./out/../out/")
-    expect (result.exit_code, result.stdout) == (2, "")
-    expect result.stderr.lines()[0].contains("--calibration")
-    expect saved("weights.csv") == measurements
-    expect read_file("out/map.svg") is none and read_file("out/cuts.svg") is none
+    paths = "--calibration out/weights.csv --out ./out/../out/"
+    check_refused("{untapered_mast} {paths}", 2, "--calibration")
   })
 }
 
@@ -438,16 +433,15 @@ test "a run is refused just if a result is its calibration file, by any route" w
 
     for name in results + ["weights.csv.old"] {
       file = plant_measurements(name, route)
-      result = run_command("{untapered_mast} --calibration {file} --out {folder}")
-      expect io.read_text(system.any_path(file)) == measurements
+      arguments = "{untapered_mast} --calibration {file} --out {folder}"
       if results.has(name) {
-        expect (result.exit_code, result.stdout) == (2, "")
-        expect result.stderr.lines()[0].contains("--calibration")
-        expect io.list_names("out") == [name]
+        check_refused(arguments, 2, "--calibration")
       } else {
+        result = run_command(arguments)
         expect (result.exit_code, result.stderr) == (0, "")
       }
 
+      expect io.read_text(system.any_path(file)) == measurements
       io.remove("out/{name}")
       io.remove("cal.csv")
     }
@@ -477,8 +471,11 @@ test "a calibration file may share the results' folder, or a result's name" with
 test "an old table that's given as the calibration is still refused for its header" with scenarios {
   with_tool(() => {
     _ = run_command("{three} --out out")
-    result = run_command("{three} --calibration out/weights.csv --out out")
-    expect result.exit_code == 2 and result.stderr.contains("line 1: expected the header")
+    check_refused(
+      "{three} --calibration out/weights.csv --out out",
+      2,
+      "line 1: expected the header",
+    )
   })
 }
 
@@ -500,11 +497,9 @@ const panel =
 test "a lowest code that the attenuator doesn't have is refused, and nothing is saved"
     with scenarios {
   value = each("32 --attenuator-max 31", "0", "64", "-1", "1.5", "low", "99999999999999999999")
-  with_tool(() => {
-    result = run_command("{panel} --attenuator-min {value} --out out")
-    expect (result.exit_code, result.stdout) == (2, "")
-    expect result.stderr.lines()[0].contains("--attenuator-min") and has_saved_nothing()
-  })
+  with_tool(
+    () => check_refused("{panel} --attenuator-min {value} --out out", 2, "--attenuator-min")
+  )
 }
 
 test "the help lists --attenuator-min, with its warning" with scenarios {
