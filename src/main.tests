@@ -7,15 +7,54 @@ import system
 import ./design { Design }
 import ./samples { Sketch }
 
-// Three elements, at -60, 0 and 60 degrees. The wavelength is 1 m.
-const three =
+// The arrays that several tests share. Each gives only a shape, a grid and a frequency.
+
+// Its elements are at -60, 0 and 60 degrees. The wavelength is 1 m.
+const half_ring_of_3 =
   "cylinder --radius 1 --rows 1 --columns 3 --arc 180 --row-spacing 0.5 --frequency 0.299792458"
+
+// Its elements are at -6, 0 and 6 degrees, and all have full amplitude.
+const panel_1_by_3 =
+  "cylinder --radius 0.15 --rows 1 --columns 3 --arc 18 --row-spacing 0.015 --frequency 10"
+
+const panel_6_by_12 =
+  "cylinder --radius 0.1 --rows 6 --columns 12 --arc 100 --row-spacing 0.015 --frequency 10"
+
+// The wavelength is 1 m.
+const column_of_5 =
+  "cylinder --radius 1 --rows 5 --columns 1 --row-spacing 0.5 --frequency 0.299792458"
+
+const column_of_12 =
+  "cylinder --radius 0.15 --rows 12 --columns 1 --row-spacing 0.015 --frequency 10"
+
+// The array of README.md's calibration example.
+const cylinder_4_by_24 =
+  "cylinder --radius 0.06 --rows 4 --columns 24 --row-spacing 0.015 --frequency 10"
+
+fn ring_of(columns: Int, radius: F64) -> Text {
+  "cylinder --radius {radius} --rows 1 --columns {columns} --row-spacing 0.015 --frequency 10"
+}
+
+// The first line of a calibration file.
+const header = "row,column,gain_db,phase_deg"
 
 fn with_tool(scene: fn()) {
   scenarios.run(main, autostart: false, files: [("a-file", "")], scene)
 }
 
+fn run_calibrated(arguments: Str, file: Str) -> CommandResult {
+  write_file("cal.csv", file)
+  run_command("{arguments} --calibration cal.csv --out out")
+}
+
 fn saved(name: Str) -> Text { read_file("out/{name}") else panic("{name} wasn't saved") }
+
+// Returns one column of the saved table, without its heading.
+fn saved_column(heading: Str) -> List<Text> {
+  lines = saved("weights.csv").lines().map(line => line.split(',').map(cell => "{cell}"))
+  index = lines[0].find("{heading}") else panic("no column is headed {heading}")
+  lines[1..].map(cells => cells[index])
+}
 
 // Returns every name on the disk, and each file's text.
 fn disk_contents() -> List<(Text, Text?)> {
@@ -33,7 +72,7 @@ fn check_refused(arguments: Str, exit_code: Int, reason: Str) {
 
 test "a small array's table and counts, worked out by hand" with scenarios {
   with_tool(() => {
-    result = run_command("{three} --azimuth 30 --out out")
+    result = run_command("{half_ring_of_3} --azimuth 30 --out out")
     expect (result.exit_code, result.stderr) == (0, "")
     expect result.stdout.starts_with(
       "elements: 3\nactive: 2\ninactive: 1 (1 beyond the horizon, 0 too weak)\n"
@@ -58,11 +97,11 @@ test "the printed count is the number of nonzero codes in the saved table" with 
     result = run_command(
       "{cone} --frequency 3 --element cos:1,1.5 --taper taylor:35 {beam} {hardware} -o out"
     )
-    rows = saved("weights.csv").lines()[1..].map(line => line.split(',').map(cell => "{cell}"))
-    expect rows.size == 32
-    expect rows.all(cells => cells[2] is "0" | "1" | "2" | "3")
-    expect rows.all(cells => cells[3] is "0" | "1" | "2" | "3" | "4")
-    active = rows.count(cells => cells[2] != "0")
+    attenuator_codes = saved_column("attenuator_code")
+    expect attenuator_codes.size == 32
+    expect attenuator_codes.all(code => code is "0" | "1" | "2" | "3")
+    expect saved_column("phase_code").all(code => code is "0" | "1" | "2" | "3" | "4")
+    active = attenuator_codes.count(code => code != "0")
     expect result.stdout.starts_with("elements: 32\nactive: {active}\ninactive: {32 - active} (")
   })
 }
@@ -83,9 +122,8 @@ test "a cone's table, worked out by hand" with scenarios {
 }
 
 test "a tapered column's table and counts, worked out by hand" with scenarios {
-  column = "cylinder --radius 1 --rows 5 --columns 1 --row-spacing 0.5 --frequency 0.299792458"
   with_tool(() => {
-    result = run_command("{column} --taper hann --attenuator-max 5 --out out")
+    result = run_command("{column_of_5} --taper hann --attenuator-max 5 --out out")
     expect result.stdout.lines()[..3]
       == ["elements: 5", "active: 3", "inactive: 2 (0 beyond the horizon, 2 too weak)"]
 
@@ -146,11 +184,12 @@ test "the options that are left out have their defaults" with scenarios {
 
 test "the summary describes the beam, or says that there's none" with scenarios {
   with_tool(() => {
-    expect run_command("{three} --cutoff 10 --element cos:1,2 --out out").stdout.lines()[3..] == [
+    result = run_command("{half_ring_of_3} --cutoff 10 --element cos:1,2 --out out")
+    expect result.stdout.lines()[3..] == [
       "azimuth cut: beamwidth 90.00°, peak offset 0.00°, no sidelobes",
       "elevation cut: beamwidth 65.53°, peak offset 0.00°, no sidelobes",
     ]
-    expect run_command("{three} --azimuth 180 --out out") == CommandResult {
+    expect run_command("{half_ring_of_3} --azimuth 180 --out out") == CommandResult {
       stdout: """
         elements: 3
         active: 0
@@ -163,11 +202,9 @@ test "the summary describes the beam, or says that there's none" with scenarios 
   })
 }
 
-const one_ring = "cylinder --radius 1 --rows 1 --row-spacing 0.5 --frequency 0.3 --out out"
-
 test "a cutoff of a seventh of a turn takes in three of seven columns" with scenarios {
   with_tool(() => {
-    result = run_command("{one_ring} --columns 7 --cutoff 51.42857142857143")
+    result = run_command("{ring_of(7, radius: 0.03)} --cutoff 51.42857142857143 --out out")
     expect result.stdout.lines()[1] == "active: 3"
   })
 }
@@ -178,7 +215,7 @@ test "on any ring, a column is on at its own angle and off just short of it" wit
   angle = 360.0 * (F64(column) + 0.5) / F64(columns) - 180.0
   (cutoff, is_beyond) = each((angle, false), (angle - 2e-9, true))
   with_tool(() => {
-    _ = run_command("{one_ring} --columns {columns} --cutoff {cutoff}")
+    _ = run_command("{ring_of(columns, radius: 0.03)} --cutoff {cutoff} --out out")
     lines = saved("weights.csv").lines()[1..]
     for index in [column, columns - 1 - column] {
       expect lines[index].contains("beyond_horizon") == is_beyond
@@ -211,7 +248,9 @@ table Mistake         | arguments: Str                                | message:
 
 test "a mistake in the options is refused, and nothing is saved" with scenarios {
   mistake = each(Mistake.all)
-  with_tool(() => check_refused("{three} {mistake.arguments} --out out", 2, mistake.message))
+  with_tool(() => {
+    check_refused("{half_ring_of_3} {mistake.arguments} --out out", 2, mistake.message)
+  })
 }
 
 test "a cone needs a half angle, and room for its rows" with scenarios {
@@ -223,7 +262,7 @@ test "a cone needs a half angle, and room for its rows" with scenarios {
 }
 
 test "results that can't be saved aren't reported" with scenarios {
-  with_tool(() => check_refused("{three} --out a-file", 1, "a-file"))
+  with_tool(() => check_refused("{half_ring_of_3} --out a-file", 1, "a-file"))
 }
 
 fn saved_files() -> List<Text> {
@@ -233,13 +272,13 @@ fn saved_files() -> List<Text> {
 test "a failing disk leaves whole files, and never a new table beside old pictures" with scenarios {
   good_syncs = each(0..7)  // A run syncs once for the folder, and twice for each file.
   with_tool(() => {
-    _ = run_command("{three} --azimuth 30 --out out")
+    _ = run_command("{half_ring_of_3} --azimuth 30 --out out")
     new_files = saved_files()
-    _ = run_command("{three} --out out")
+    _ = run_command("{half_ring_of_3} --out out")
     old_files = saved_files()
 
     set_disk_fault(:error_after(good_syncs))
-    result = run_command("{three} --azimuth 30 --out out")
+    result = run_command("{half_ring_of_3} --azimuth 30 --out out")
     set_disk_fault(:ok)
     expect (result.exit_code, result.stdout) == (1, "")
 
@@ -250,24 +289,16 @@ test "a failing disk leaves whole files, and never a new table beside old pictur
 }
 
 test "two runs into one folder act as if one ran after the other" with scenarios {
-  with_tool(() => check_concurrent("{three} --out out", "{three} --azimuth 30 --out out"))
+  with_tool(() => {
+    check_concurrent("{half_ring_of_3} --out out", "{half_ring_of_3} --azimuth 30 --out out")
+  })
 }
-
-const header = "row,column,gain_db,phase_deg"
-
-fn run_calibrated(arguments: Str, file: Str) -> CommandResult {
-  write_file("cal.csv", file)
-  run_command("{arguments} --calibration cal.csv --out out")
-}
-
-const mast = "cylinder --radius 0.06 --row-spacing 0.015 --frequency 10 --taper taylor:25"
-const steered_mast = "{mast} --rows 4 --columns 24 --azimuth 20"
 
 test "a calibrated array's table, worked out by hand" with scenarios {
   with_tool(() => {
     // The median is 2 dB, so the first is limited, and driven 16 dB harder than the last.
-    result =
-      run_calibrated("{three} --phase-codes 360", "{header}\n0,2,12,-400\n0,1,dead,9\n0,0,-8,30")
+    file = "{header}\n0,2,12,-400\n0,1,dead,9\n0,0,-8,30"
+    result = run_calibrated("{half_ring_of_3} --phase-codes 360", file)
     expect (result.exit_code, result.stderr) == (0, "")
     expect saved("weights.csv").lines()[1..] == [
       "0,0,63,150,active,1.000000,150.000,60.000,0.500000,-0.866025,0.000000",
@@ -282,7 +313,9 @@ test "a calibrated array's table, worked out by hand" with scenarios {
 test "a mast's gains and phases are corrected" with scenarios {
   file = "{header}\n1,13,-2,47\n2,12,2.5,-135\n0,10,-0.7,400.5\n3,15,0.4,180\n2,0,-5,12\n"
   with_tool(() => {
-    expect run_calibrated("{steered_mast} --elevation 10", file) == CommandResult {
+    result =
+      run_calibrated("{cylinder_4_by_24} --taper taylor:25 --azimuth 20 --elevation 10", file)
+    expect result == CommandResult {
       stdout: """
         elements: 96
         active: 40
@@ -299,7 +332,8 @@ test "a mast's gains and phases are corrected" with scenarios {
 test "a spreadsheet's file, with dead, strong and feeble channels" with scenarios {
   file = "\u{feff}{header}\r\n1, 13, dead, 77.5\r\n\r\n2,1,dead,\r\n0,14,40,-20\r\n1,2,-20,0"
   with_tool(() => {
-    expect run_calibrated(steered_mast, file) == CommandResult {
+    result = run_calibrated("{cylinder_4_by_24} --taper taylor:25 --azimuth 20", file)
+    expect result == CommandResult {
       stdout: """
         elements: 96
         active: 38
@@ -355,9 +389,10 @@ test "--max-correction trades the beam's strength for its sidelobes" with scenar
 }
 
 test "there's no beam if every channel in view is dead" with scenarios {
-  small = "{mast} --rows 2 --columns 3 --azimuth 20"
+  array = "cylinder --radius 0.06 --rows 2 --columns 3 --row-spacing 0.015 --frequency 10"
+  file = "{header}\n0,1,dead,\n1,1,dead,\n"
   with_tool(() => {
-    expect run_calibrated(small, "{header}\n0,1,dead,\n1,1,dead,\n") == CommandResult {
+    expect run_calibrated("{array} --taper taylor:25 --azimuth 20", file) == CommandResult {
       stdout: """
         elements: 6
         active: 0
@@ -378,7 +413,8 @@ test "a calibration file's first bad line is named, and nothing is saved" with s
   )
   with_tool(() => {
     write_file("cal.csv", file)
-    check_refused("{steered_mast} --calibration cal.csv --out out", 2, message)
+    design = "{cylinder_4_by_24} --taper taylor:25 --azimuth 20"
+    check_refused("{design} --calibration cal.csv --out out", 2, message)
   })
 }
 
@@ -386,20 +422,18 @@ test "a calibration file that can't be read is named, and nothing is saved" with
   name = each("cal.csv", "folder", "a-file/cal.csv")
   with_tool(() => {
     write_file("folder/other.csv", header)
-    check_refused("{steered_mast} --calibration {name} --out out", 1, name)
+    design = "{cylinder_4_by_24} --taper taylor:25 --azimuth 20"
+    check_refused("{design} --calibration {name} --out out", 1, name)
   })
 }
 
 const measurements = "{header}\n1,13,-2,47\n2,12,dead,\n"
 
-const untapered_mast =
-  "cylinder --radius 0.06 --rows 4 --columns 24 --row-spacing 0.015 --frequency 10 --azimuth 20"
-
 test "a calibration file that the table would replace is refused" with scenarios {
   with_tool(() => {
     write_file("out/weights.csv", measurements)
     paths = "--calibration out/weights.csv --out ./out/../out/"
-    check_refused("{untapered_mast} {paths}", 2, "--calibration")
+    check_refused("{cylinder_4_by_24} --azimuth 20 {paths}", 2, "--calibration")
   })
 }
 
@@ -426,14 +460,14 @@ test "a run is refused just if a result is its calibration file, by any route" w
   (route, folder) = (each(Route.all), each("out", "./out/../out/", "alias"))
   with_tool(() => {
     // The names come from a run, so that a result that's added later is tried too.
-    _ = run_command("{three} --out first")
+    _ = run_command("{half_ring_of_3} --out first")
     results = io.list_names("first")
     io.make_folders("out")
     file_details.make_symlink("out", "alias")
 
     for name in results + ["weights.csv.old"] {
       file = plant_measurements(name, route)
-      arguments = "{untapered_mast} --calibration {file} --out {folder}"
+      arguments = "{cylinder_4_by_24} --azimuth 20 --calibration {file} --out {folder}"
       if results.has(name) {
         check_refused(arguments, 2, "--calibration")
       } else {
@@ -452,7 +486,8 @@ test "a calibration file may share the results' folder, or a result's name" with
   (file, folder) = each(("out/weights.csv", "other"), ("out/cal.csv", "out"))
   with_tool(() => {
     write_file(file, measurements)
-    expect run_command("{untapered_mast} --calibration {file} --out {folder}") == CommandResult {
+    result = run_command("{cylinder_4_by_24} --azimuth 20 --calibration {file} --out {folder}")
+    expect result == CommandResult {
       stdout: """
         elements: 96
         active: 39
@@ -470,19 +505,15 @@ test "a calibration file may share the results' folder, or a result's name" with
 
 test "an old table that's given as the calibration is still refused for its header" with scenarios {
   with_tool(() => {
-    _ = run_command("{three} --out out")
-    check_refused(
-      "{three} --calibration out/weights.csv --out out",
-      2,
-      "line 1: expected the header",
-    )
+    _ = run_command("{half_ring_of_3} --out out")
+    paths = "--calibration out/weights.csv --out out"
+    check_refused("{half_ring_of_3} {paths}", 2, "line 1: expected the header")
   })
 }
 
 test "--attenuator-min raises a code, and leaves the rest of its line" with scenarios {
-  column = "cylinder --radius 1 --rows 5 --columns 1 --row-spacing 0.5 --frequency 0.299792458"
   with_tool(() => {
-    _ = run_command("{column} --taper hann --attenuator-max 5 --attenuator-min 2 --out out")
+    _ = run_command("{column_of_5} --taper hann --attenuator-max 5 --attenuator-min 2 --out out")
     expect saved("weights.csv").lines()[1..4] == [
       "0,0,2,0,active,0.095492,0.000,0.000,1.000000,0.000000,0.000000",
       "1,0,3,0,active,0.654508,0.000,0.000,1.000000,0.000000,0.500000",
@@ -491,15 +522,12 @@ test "--attenuator-min raises a code, and leaves the rest of its line" with scen
   })
 }
 
-const panel =
-  "cylinder --radius 0.1 --rows 6 --columns 12 --arc 100 --row-spacing 0.015 --frequency 10"
-
 test "a lowest code that the attenuator doesn't have is refused, and nothing is saved"
     with scenarios {
   value = each("32 --attenuator-max 31", "0", "64", "-1", "1.5", "low", "99999999999999999999")
-  with_tool(
-    () => check_refused("{panel} --attenuator-min {value} --out out", 2, "--attenuator-min")
-  )
+  with_tool(() => {
+    check_refused("{panel_6_by_12} --attenuator-min {value} --out out", 2, "--attenuator-min")
+  })
 }
 
 test "the help lists --attenuator-min, with its warning" with scenarios {
@@ -514,41 +542,42 @@ test "a taper's edges are held on a 5-bit attenuator's scale" with scenarios {
   wide = "cylinder --radius 0.15 --rows 12 --columns 20 --arc 112 --row-spacing 0.015"
   hardware = "--attenuator-max 31 --attenuator-step 0.5 --attenuator-min 1"
   with_tool(() => {
-    expect run_command("{wide} --frequency 10 --taper hamming {hardware} --out out")
-      == CommandResult {
-        stdout: """
-          elements: 240
-          active: 240
-          inactive: 0 (0 beyond the horizon, 0 too weak)
-          raised: 128 to code 1
-          azimuth cut: beamwidth 7.70°, peak offset 0.00°, highest sidelobe -25.6 dB
-          elevation cut: beamwidth 10.64°, peak offset 0.00°, highest sidelobe -25.9 dB
+    result = run_command("{wide} --frequency 10 --taper hamming {hardware} --out out")
+    expect result == CommandResult {
+      stdout: """
+        elements: 240
+        active: 240
+        inactive: 0 (0 beyond the horizon, 0 too weak)
+        raised: 128 to code 1
+        azimuth cut: beamwidth 7.70°, peak offset 0.00°, highest sidelobe -25.6 dB
+        elevation cut: beamwidth 10.64°, peak offset 0.00°, highest sidelobe -25.9 dB
 
-          """,
-      }
+        """,
+    }
   })
 }
 
 test "a linear attenuator's lowest codes are raised" with scenarios {
   with_tool(() => {
-    expect run_command("{panel} --taper hann --azimuth 12 --attenuator-min 8 --out out")
-      == CommandResult {
-        stdout: """
-          elements: 72
-          active: 72
-          inactive: 0 (0 beyond the horizon, 0 too weak)
-          raised: 40 to code 8
-          azimuth cut: beamwidth 13.62°, peak offset -0.22°, highest sidelobe -27.9 dB
-          elevation cut: beamwidth 22.50°, peak offset 0.00°, highest sidelobe -33.5 dB
+    result = run_command("{panel_6_by_12} --taper hann --azimuth 12 --attenuator-min 8 --out out")
+    expect result == CommandResult {
+      stdout: """
+        elements: 72
+        active: 72
+        inactive: 0 (0 beyond the horizon, 0 too weak)
+        raised: 40 to code 8
+        azimuth cut: beamwidth 13.62°, peak offset -0.22°, highest sidelobe -27.9 dB
+        elevation cut: beamwidth 22.50°, peak offset 0.00°, highest sidelobe -33.5 dB
 
-          """,
-      }
+        """,
+    }
   })
 }
 
 test "the raised line is printed even if no code was changed" with scenarios {
   with_tool(() => {
-    expect run_command("{panel} --taper taylor:21 --attenuator-min 3 --out out") == CommandResult {
+    result = run_command("{panel_6_by_12} --taper taylor:21 --attenuator-min 3 --out out")
+    expect result == CommandResult {
       stdout: """
         elements: 72
         active: 72
@@ -565,18 +594,18 @@ test "the raised line is printed even if no code was changed" with scenarios {
 test "the lowest code can be the highest" with scenarios {
   hardware = "--attenuator-max 15 --attenuator-min 15"
   with_tool(() => {
-    expect run_command("{panel} --taper taylor:30 --azimuth -10 {hardware} --out out")
-      == CommandResult {
-        stdout: """
-          elements: 72
-          active: 72
-          inactive: 0 (0 beyond the horizon, 0 too weak)
-          raised: 70 to code 15
-          azimuth cut: beamwidth 10.06°, peak offset 0.12°, highest sidelobe -12.9 dB
-          elevation cut: beamwidth 16.92°, peak offset 0.00°, highest sidelobe -13.9 dB
+    result = run_command("{panel_6_by_12} --taper taylor:30 --azimuth -10 {hardware} --out out")
+    expect result == CommandResult {
+      stdout: """
+        elements: 72
+        active: 72
+        inactive: 0 (0 beyond the horizon, 0 too weak)
+        raised: 70 to code 15
+        azimuth cut: beamwidth 10.06°, peak offset 0.12°, highest sidelobe -12.9 dB
+        elevation cut: beamwidth 16.92°, peak offset 0.00°, highest sidelobe -13.9 dB
 
-          """,
-      }
+        """,
+    }
   })
 }
 
@@ -602,29 +631,28 @@ test "a staggered cone's codes are raised" with scenarios {
 test "codes are raised after the calibration" with scenarios {
   file = "{header}\n0,0,12,-20\n2,5,-2.5,45\n5,9,-9,10\n"
   with_tool(() => {
-    expect run_calibrated("{panel} --taper taylor:25 --azimuth 8 --attenuator-min 10", file)
-      == CommandResult {
-        stdout: """
-          elements: 72
-          active: 72
-          inactive: 0 (0 beyond the horizon, 0 too weak, 0 dead)
-          raised: 8 to code 10
-          azimuth cut: beamwidth 11.69°, peak offset -0.11°, highest sidelobe -23.6 dB
-          elevation cut: beamwidth 19.74°, peak offset 0.02°, highest sidelobe -24.3 dB
-          calibration: 3 listed, 0 dead, 1 limited, beam -2.2 dB
+    result =
+      run_calibrated("{panel_6_by_12} --taper taylor:25 --azimuth 8 --attenuator-min 10", file)
+    expect result == CommandResult {
+      stdout: """
+        elements: 72
+        active: 72
+        inactive: 0 (0 beyond the horizon, 0 too weak, 0 dead)
+        raised: 8 to code 10
+        azimuth cut: beamwidth 11.69°, peak offset -0.11°, highest sidelobe -23.6 dB
+        elevation cut: beamwidth 19.74°, peak offset 0.02°, highest sidelobe -24.3 dB
+        calibration: 3 listed, 0 dead, 1 limited, beam -2.2 dB
 
-          """,
-      }
+        """,
+    }
   })
 }
 
-const small_ring = "cylinder --rows 1 --row-spacing 0.015 --frequency 10 --phase-codes 16"
-
 test "a tiny ripple on the main lobe's flank isn't a sidelobe" with scenarios {
-  shaping = "--radius 0.08 --columns 32 --element cos:0.75 --taper hamming"
+  ring = "{ring_of(32, radius: 0.08)} --element cos:0.75 --taper hamming --phase-codes 16"
   (azimuth, offset) = each(("28", "-0.21"), ("28.02", "-0.23"))
   with_tool(() => {
-    expect run_command("{small_ring} {shaping} --azimuth {azimuth} --out out") == CommandResult {
+    expect run_command("{ring} --azimuth {azimuth} --out out") == CommandResult {
       stdout: """
         elements: 32
         active: 13
@@ -638,7 +666,7 @@ test "a tiny ripple on the main lobe's flank isn't a sidelobe" with scenarios {
 }
 
 test "two rings whose highest sidelobes depend on a shallow dip" with scenarios {
-  ring = "{small_ring} --radius 0.05 --columns 24 --out out"
+  ring = "{ring_of(24, radius: 0.05)} --phase-codes 16 --out out"
   with_tool(() => {
     expect run_command("{ring} --taper hamming --azimuth 4") == CommandResult {
       stdout: """
@@ -664,11 +692,9 @@ test "two rings whose highest sidelobes depend on a shallow dip" with scenarios 
   })
 }
 
-const one_column = "cylinder --radius 0.15 --rows 12 --columns 1 --row-spacing 0.015 --frequency 10"
-
 test "a beam that's 70 degrees off isn't reported as on target" with scenarios {
   with_tool(() => {
-    expect run_command("{one_column} --element cos:20 --azimuth 70 --out out") == CommandResult {
+    expect run_command("{column_of_12} --element cos:20 --azimuth 70 --out out") == CommandResult {
       stdout: """
         elements: 12
         active: 12
@@ -690,43 +716,36 @@ test "the beam is found from the faintest field, and not from none" with scenari
   )
   all_on = "--weighting taper-only --cutoff 180"
   with_tool(() => {
-    result = run_command("{one_column} {all_on} --element {steering} --out out")
+    result = run_command("{column_of_12} {all_on} --element {steering} --out out")
     expect result.stdout.lines()[3] == "azimuth cut: {expected}"
   })
 }
 
-fn saved_attenuator_codes() -> List<Text> {
-  saved("weights.csv").lines()[1..].map(line => line.split(',').map(cell => "{cell}")[2])
-}
-
-const three_abreast =
-  "cylinder --radius 0.15 --rows 1 --columns 3 --arc 18 --row-spacing 0.015 --frequency 10"
-
-const in_whole_db = "--attenuator-max 31 --attenuator-step 1"
-
 test "a gain that's halfway between two steps gets the higher code" with scenarios {
+  hardware = "--attenuator-max 31 --attenuator-step 1"
   with_tool(() => {
     for steps in 0..31 {
-      _ = run_calibrated("{three_abreast} {in_whole_db}", "{header}\n0,1,{steps}.5,0\n")
-      expect saved_attenuator_codes() == ["31", "{31 - steps}", "31"]
+      _ = run_calibrated("{panel_1_by_3} {hardware}", "{header}\n0,1,{steps}.5,0\n")
+      expect saved_column("attenuator_code") == ["31", "{31 - steps}", "31"]
     }
   })
 }
 
 test "a channel that's half a step below code 1 stays on" with scenarios {
+  hardware = "--attenuator-max 31 --attenuator-step 1"
   with_tool(() => {
-    expect run_calibrated("{three_abreast} {in_whole_db}", "{header}\n0,1,30.5,0\n")
-      == CommandResult {
-        stdout: """
-          elements: 3
-          active: 3
-          inactive: 0 (0 beyond the horizon, 0 too weak, 0 dead)
-          azimuth cut: beamwidth 32.89°, peak offset 0.00°, highest sidelobe -17.0 dB
-          elevation cut: beamwidth 89.94°, peak offset 0.00°, no sidelobes
-          calibration: 1 listed, 0 dead, 0 limited, beam 0.0 dB
+    result = run_calibrated("{panel_1_by_3} {hardware}", "{header}\n0,1,30.5,0\n")
+    expect result == CommandResult {
+      stdout: """
+        elements: 3
+        active: 3
+        inactive: 0 (0 beyond the horizon, 0 too weak, 0 dead)
+        azimuth cut: beamwidth 32.89°, peak offset 0.00°, highest sidelobe -17.0 dB
+        elevation cut: beamwidth 89.94°, peak offset 0.00°, no sidelobes
+        calibration: 1 listed, 0 dead, 0 limited, beam 0.0 dB
 
-          """,
-      }
+        """,
+    }
   })
 }
 
@@ -734,17 +753,17 @@ test "a cone's sixths of full amplitude get the higher of two linear codes" with
   cone = "cone --half-angle 30 --radius 0.06 --rows 6 --columns 1 --arc 18 --row-spacing 0.02"
   with_tool(() => {
     _ = run_command("{cone} --frequency 10 --elevation 30 --out out")
-    expect saved_attenuator_codes() == ["63", "53", "42", "32", "21", "11"]
-    expect run_command("{cone} --frequency 10 --elevation 30 --attenuator-max 3 --out out")
-      == CommandResult {
-        stdout: """
-          elements: 6
-          active: 6
-          inactive: 0 (0 beyond the horizon, 0 too weak)
-          azimuth cut: beamwidth 90.00°, peak offset 0.00°, no sidelobes
-          elevation cut: beamwidth 14.05°, peak offset 0.00°, highest sidelobe -12.9 dB
+    expect saved_column("attenuator_code") == ["63", "53", "42", "32", "21", "11"]
+    result = run_command("{cone} --frequency 10 --elevation 30 --attenuator-max 3 --out out")
+    expect result == CommandResult {
+      stdout: """
+        elements: 6
+        active: 6
+        inactive: 0 (0 beyond the horizon, 0 too weak)
+        azimuth cut: beamwidth 90.00°, peak offset 0.00°, no sidelobes
+        elevation cut: beamwidth 14.05°, peak offset 0.00°, highest sidelobe -12.9 dB
 
-          """,
-      }
+        """,
+    }
   })
 }
