@@ -2,9 +2,7 @@
 // for each subject.
 import file_details
 import system
-import server/scenarios {
-  CommandResult, check_concurrent, read_file, run_command, set_disk_fault, write_file,
-}
+import server/scenarios { CommandResult, read_file, run_command, write_file }
 
 // The arrays that several tests share. Each gives only a shape, a grid and a frequency.
 
@@ -20,7 +18,7 @@ const panel_6_by_12 =
   "cylinder --radius 0.1 --rows 6 --columns 12 --arc 100 --row-spacing 0.015 --frequency 10"
 
 // The wavelength is 1 m.
-const column_of_5 =
+pub const column_of_5 =
   "cylinder --radius 1 --rows 5 --columns 1 --row-spacing 0.5 --frequency 0.299792458"
 
 const column_of_12 =
@@ -30,7 +28,7 @@ const column_of_12 =
 const cylinder_4_by_24 =
   "cylinder --radius 0.06 --rows 4 --columns 24 --row-spacing 0.015 --frequency 10"
 
-fn ring_of(columns: Int, radius: F64) -> Text {
+pub fn ring_of(columns: Int, radius: F64) -> Text {
   "cylinder --radius {radius} --rows 1 --columns {columns} --row-spacing 0.015 --frequency 10"
 }
 
@@ -50,7 +48,7 @@ fn run_calibrated(arguments: Str, file: Str) -> CommandResult {
 pub fn saved(name: Str) -> Text { read_file("out/{name}") else panic("{name} wasn't saved") }
 
 // Returns one column of the saved table, without its heading.
-fn saved_column(heading: Str) -> List<Text> {
+pub fn saved_column(heading: Str) -> List<Text> {
   lines = saved("weights.csv").lines().map(line => line.split(',').map(cell => "{cell}"))
   index = lines[0].find("{heading}") else panic("no column is headed {heading}")
   lines[1..].map(cells => cells[index])
@@ -70,72 +68,6 @@ pub fn check_refused(arguments: Str, exit_code: Int, reason: Str) {
   expect disk_contents() == before
 }
 
-test "a small array's table and counts, worked out by hand" with scenarios {
-  with_tool(() => {
-    result = run_command("{half_ring_of_3} --azimuth 30 --out out")
-    expect (result.exit_code, result.stderr) == (0, "")
-    expect result.stdout.starts_with(
-      "elements: 3\nactive: 2\ninactive: 1 (1 beyond the horizon, 0 too weak)\n"
-    )
-    expect saved("weights.csv").lines() == [
-      "row,column,attenuator_code,phase_code,status,amplitude,phase_deg,off_axis_deg,x_m,y_m,z_m",
-      "0,0,0,0,beyond_horizon,0.000000,0.000,90.000,0.500000,-0.866025,0.000000",
-      "0,1,63,9,active,1.000000,48.231,30.000,1.000000,0.000000,0.000000",
-      "0,2,63,9,active,1.000000,48.231,30.000,0.500000,0.866025,0.000000",
-    ]
-  })
-}
-
-test "the printed count is the number of nonzero codes in the saved table" with scenarios {
-  cone = "cone --radius 0.05 --half-angle 20 --rows 4 --columns 8 --stagger --row-spacing 0.015"
-  beam = each("--elevation 90", "--elevation -90", "--azimuth -100 --elevation 30 --cutoff 120")
-  hardware = each(
-    "--attenuator-max 3 --phase-codes 5",
-    "--attenuator-max 3 --attenuator-step 2 --phase-codes 5",
-  )
-  with_tool(() => {
-    result = run_command(
-      "{cone} --frequency 3 --element cos:1,1.5 --taper taylor:35 {beam} {hardware} -o out"
-    )
-    attenuator_codes = saved_column("attenuator_code")
-    expect attenuator_codes.size == 32
-    expect attenuator_codes.all(code => code is "0" | "1" | "2" | "3")
-    expect saved_column("phase_code").all(code => code is "0" | "1" | "2" | "3" | "4")
-    active = attenuator_codes.count(code => code != "0")
-    expect result.stdout.starts_with("elements: 32\nactive: {active}\ninactive: {32 - active} (")
-  })
-}
-
-test "a cone's table, worked out by hand" with scenarios {
-  cone = "cone --radius 1 --half-angle 30 --rows 2 --columns 1 --arc 120 --stagger --row-spacing 1"
-  beam = "--frequency 0.299792458 --azimuth 60 --elevation 30 --cutoff 52"
-  shaping = "--element cardioid --weighting matched --attenuator-max 100 --attenuator-step 0.1"
-  with_tool(() => {
-    expect run_command("{cone} {beam} {shaping} --phase-codes 360 -o out").exit_code == 0
-
-    // The first element has cos = 0.625, so a gain of 0.8125 or -1.8 dB.
-    expect saved("weights.csv").lines()[1..] == [
-      "0,0,82,204,active,0.812500,204.115,51.318,1.000000,0.000000,0.000000",
-      "1,0,100,48,active,1.000000,48.231,0.000,0.250000,0.433013,0.866025",
-    ]
-  })
-}
-
-test "a tapered column's table and counts, worked out by hand" with scenarios {
-  with_tool(() => {
-    result = run_command("{column_of_5} --taper hann --attenuator-max 5 --out out")
-    expect result.stdout.lines()[..3]
-      == ["elements: 5", "active: 3", "inactive: 2 (0 beyond the horizon, 2 too weak)"]
-
-    // The amplitudes are cos² of 72, 36 and 0 degrees.
-    expect saved("weights.csv").lines()[1..4] == [
-      "0,0,0,0,too_weak,0.095492,0.000,0.000,1.000000,0.000000,0.000000",
-      "1,0,3,0,active,0.654508,0.000,0.000,1.000000,0.000000,0.500000",
-      "2,0,5,0,active,1.000000,0.000,0.000,1.000000,0.000000,1.000000",
-    ]
-  })
-}
-
 test "the summary describes the beam, or says that there's none" with scenarios {
   with_tool(() => {
     result = run_command("{half_ring_of_3} --cutoff 10 --element cos:1,2 --out out")
@@ -153,60 +85,6 @@ test "the summary describes the beam, or says that there's none" with scenarios 
 
         """,
     }
-  })
-}
-
-test "a cutoff of a seventh of a turn takes in three of seven columns" with scenarios {
-  with_tool(() => {
-    result = run_command("{ring_of(7, radius: 0.03)} --cutoff 51.42857142857143 --out out")
-    expect result.stdout.lines()[1] == "active: 3"
-  })
-}
-
-test "on any ring, a column is on at its own angle and off just short of it" with scenarios {
-  columns = each(5..=13)
-  column = each(columns / 2 + 1..columns)
-  angle = 360.0 * (F64(column) + 0.5) / F64(columns) - 180.0
-  (cutoff, is_beyond) = each((angle, false), (angle - 2e-9, true))
-  with_tool(() => {
-    _ = run_command("{ring_of(columns, radius: 0.03)} --cutoff {cutoff} --out out")
-    lines = saved("weights.csv").lines()[1..]
-    for index in [column, columns - 1 - column] {
-      expect lines[index].contains("beyond_horizon") == is_beyond
-    }
-  })
-}
-
-test "results that can't be saved aren't reported" with scenarios {
-  with_tool(() => check_refused("{half_ring_of_3} --out a-file", 1, "a-file"))
-}
-
-fn saved_files() -> List<Text> {
-  ["map.svg", "cuts.svg", "weights.csv"].map(name => saved(name))
-}
-
-test "a failing disk leaves whole files, and never a new table beside old pictures" with scenarios {
-  good_syncs = each(0..7)  // A run syncs once for the folder, and twice for each file.
-  with_tool(() => {
-    _ = run_command("{half_ring_of_3} --azimuth 30 --out out")
-    new_files = saved_files()
-    _ = run_command("{half_ring_of_3} --out out")
-    old_files = saved_files()
-
-    set_disk_fault(:error_after(good_syncs))
-    result = run_command("{half_ring_of_3} --azimuth 30 --out out")
-    set_disk_fault(:ok)
-    expect (result.exit_code, result.stdout) == (1, "")
-
-    files = saved_files()
-    for index, file in files { expect file == old_files[index] or file == new_files[index] }
-    if files[2] == new_files[2] { expect files == new_files }
-  })
-}
-
-test "two runs into one folder act as if one ran after the other" with scenarios {
-  with_tool(() => {
-    check_concurrent("{half_ring_of_3} --out out", "{half_ring_of_3} --azimuth 30 --out out")
   })
 }
 
