@@ -131,6 +131,9 @@ check_link linked/measured.csv measured.csv 2 --calibration
 check_link linked/measured.csv ../linked/measured.csv 2 --calibration
 check_link measured.csv ../summary 1 weights.csv
 
+# A link that leads out of the folder can't be read as the calibration file either.
+check_link linked/weights.csv ../measured.csv 1 weights.csv
+
 # A summary that can't be printed is a failure.
 if [ -c /dev/full ]; then
   status=0

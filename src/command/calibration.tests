@@ -2,6 +2,9 @@
 import server/scenarios { CommandResult }
 import ../main { cylinder_4_by_24, half_ring_of_3, header, run_calibrated, saved, with_tool }
 
+// Returns a calibration file. Each group holds several of its lines, with spaces between them.
+fn file_of(groups: [Text]) -> Text { "{header}\n{groups.join(" ").replace(" ", "\n")}\n" }
+
 test "a calibrated array's table, worked out by hand" with scenarios {
   with_tool(() => {
     // The median is 2 dB, so the first is limited, and driven 16 dB harder than the last.
@@ -68,7 +71,7 @@ const cone_channels: List<Text> = [
 test "--max-correction trades the beam's strength for its sidelobes" with scenarios {
   cone = "cone --radius 0.06 --half-angle 15 --rows 3 --columns 6 --arc 90 --row-spacing 0.015"
   beam = "--frequency 10 --azimuth 10 --elevation 25 --attenuator-step 0.5 --phase-codes 16"
-  file = "{header}\n{cone_channels.join(" ").replace(" ", "\n")}\n"
+  file = file_of(cone_channels)
   with_tool(() => {
     expect run_calibrated("{cone} {beam}", file) == CommandResult {
       stdout: """
@@ -90,6 +93,33 @@ test "--max-correction trades the beam's strength for its sidelobes" with scenar
         azimuth cut: beamwidth 18.96°, peak offset -0.63°, highest sidelobe -13.9 dB
         elevation cut: beamwidth 33.86°, peak offset -0.97°, highest sidelobe -13.6 dB
         calibration: 18 listed, 0 dead, 0 limited, beam -13.1 dB
+
+        """,
+    }
+  })
+}
+
+// Only the columns in view are listed, so the other channels hold the median at 0 dB.
+const sector_channels: List<Text> = [
+  "0,7,-11,70 0,8,-10,80 0,9,-12,90 0,10,-11,100 0,11,-10,110",
+  "0,12,-12,120 0,13,-11,130 0,14,-10,140 0,15,-12,150 0,16,-11,160",
+  "1,7,-10,30 1,8,-12,40 1,9,-11,50 1,10,-10,60 1,11,-12,70",
+  "1,12,-11,80 1,13,-10,90 1,14,-12,100 1,15,-11,110 1,16,-10,120",
+]
+
+test "a sector that's measured well below 0 dB has every channel limited" with scenarios {
+  array = "cylinder --radius 0.06 --rows 2 --columns 24 --row-spacing 0.015 --frequency 10"
+  file = file_of(sector_channels)
+  with_tool(() => {
+    result = run_calibrated("{array} --taper taylor:25 --max-correction 3", file)
+    expect result == CommandResult {
+      stdout: """
+        elements: 48
+        active: 20
+        inactive: 28 (28 beyond the horizon, 0 too weak, 0 dead)
+        azimuth cut: beamwidth 15.52°, peak offset -0.05°, highest sidelobe -20.4 dB
+        elevation cut: beamwidth 49.39°, peak offset -0.23°, no sidelobes
+        calibration: 20 listed, 0 dead, 20 limited, beam -11.0 dB
 
         """,
     }

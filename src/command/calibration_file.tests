@@ -26,6 +26,13 @@ test "an old table that's given as the calibration is still refused for its head
   })
 }
 
+test "a bad file that the table would replace is refused for its own fault" with scenarios {
+  with_tool(() => {
+    write_file("out/weights.csv", "row,column,attenuator_code,phase_code\n0,0,0,0\n")
+    check_refused("{cylinder_4_by_24} --calibration out/weights.csv --out out", 2, "header")
+  })
+}
+
 test "a calibration file that can't be read is named, and nothing is saved" with scenarios {
   name = each("cal.csv", "folder", "a-file/cal.csv")
   with_tool(() => {

@@ -51,6 +51,40 @@ test "the beam is found from the faintest field, and not from none" with scenari
   })
 }
 
+test "elements that are on have no beam at the very edge of their lobe" with scenarios {
+  column = "cylinder --radius 0.15 --rows 4 --columns 1 --row-spacing 0.015 --frequency 10"
+  with_tool(() => {
+    result = run_command("{column} --weighting taper-only --azimuth 90 --cutoff 90 --out out")
+    expect result == CommandResult {
+      stdout: """
+        elements: 4
+        active: 4
+        inactive: 0 (0 beyond the horizon, 0 too weak)
+        azimuth cut: no beam
+        elevation cut: no beam
+
+        """,
+    }
+  })
+}
+
+test "a grating lobe that's stronger than the beam is a sidelobe above 0 dB" with scenarios {
+  column = "cylinder --radius 0.15 --rows 8 --columns 1 --row-spacing 0.024 --frequency 10"
+  with_tool(() => {
+    result = run_command("{column} --elevation 55 --out out")
+    expect result == CommandResult {
+      stdout: """
+        elements: 8
+        active: 8
+        inactive: 0 (0 beyond the horizon, 0 too weak)
+        azimuth cut: beamwidth 45.49°, peak offset 0.00°, highest sidelobe -15.4 dB
+        elevation cut: beamwidth 12.83°, peak offset -1.84°, highest sidelobe 3.7 dB
+
+        """,
+    }
+  })
+}
+
 test "a tiny ripple on the main lobe's flank isn't a sidelobe" with scenarios {
   ring = "{ring_of(32, radius: 0.08)} --element cos:0.75 --taper hamming --phase-codes 16"
   (azimuth, offset) = each(("28", "-0.21"), ("28.02", "-0.23"))

@@ -1,7 +1,8 @@
 // Raising low codes with --attenuator-min.
 import server/scenarios { CommandResult, run_command }
 import ../main {
-  check_refused, column_of_5, header, panel_6_by_12, run_calibrated, saved, with_tool,
+  check_refused, column_of_5, cylinder_4_by_24, header, panel_6_by_12, run_calibrated, saved,
+  with_tool,
 }
 
 test "--attenuator-min raises a code, and leaves the rest of its line" with scenarios {
@@ -119,6 +120,26 @@ test "codes are raised after the calibration" with scenarios {
         azimuth cut: beamwidth 11.69°, peak offset -0.11°, highest sidelobe -23.6 dB
         elevation cut: beamwidth 19.74°, peak offset 0.02°, highest sidelobe -24.3 dB
         calibration: 3 listed, 0 dead, 1 limited, beam -2.2 dB
+
+        """,
+    }
+  })
+}
+
+test "dead channels and those beyond the horizon aren't raised" with scenarios {
+  design = "{cylinder_4_by_24} --taper hann --azimuth 20"
+  file = "{header}\n1,13,dead,\n0,9,dead,\n2,1,dead,\n2,12,-3,25\n"
+  with_tool(() => {
+    result = run_calibrated("{design} --attenuator-min 12", file)
+    expect result == CommandResult {
+      stdout: """
+        elements: 96
+        active: 38
+        inactive: 58 (56 beyond the horizon, 0 too weak, 2 dead)
+        raised: 27 to code 12
+        azimuth cut: beamwidth 15.25°, peak offset -0.09°, highest sidelobe -16.8 dB
+        elevation cut: beamwidth 29.97°, peak offset -0.02°, highest sidelobe -28.4 dB
+        calibration: 4 listed, 3 dead, 0 limited, beam -3.3 dB
 
         """,
     }

@@ -92,3 +92,9 @@ test "a cone needs a half angle, and room for its rows" with scenarios {
     check_refused("{cone} --half-angle 30", 2, "at or past the cone's tip")
   })
 }
+
+test "a cone whose top row is exactly at its tip is refused" with scenarios {
+  // The ninth row is 0.12 m up the side, where the radius has shrunk by all of its 0.06 m.
+  cone = "cone --half-angle 30 --radius 0.06 --rows 9 --columns 8 --row-spacing 0.015"
+  with_tool(() => check_refused("{cone} --frequency 10 --out out", 2, "tip"))
+}
