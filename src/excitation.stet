@@ -1,4 +1,10 @@
-// Works out each element's exact amplitude and phase, before they're quantized.
+// Works out each element's exact drive and phase, before they're quantized.
+//
+// A drive takes three steps:
+// 1. An element's *strength* is what the weighting and the taper ask of it, on no particular scale.
+// 2. Its *amplitude* is its strength as a share of the largest. No calibration changes that.
+// 3. Its *drive* is what its channel has to be given to put that out, as a share of the largest
+//    drive. With no calibration, it's the same as the amplitude.
 import vectors { vec3 }
 import extra/space
 import ./aperture { Aperture }
@@ -10,16 +16,16 @@ import ./surface { Direction, Element, Vector }
 // doesn't push all the others to the bottom of the attenuator's range.
 const max_boost = 10.0
 
-// An amplitude on no particular scale. It comes from cosines and powers, which the prover can't
-// follow, so each one is checked as it's made. A NaN would otherwise silence the whole array.
+// A strength comes from cosines and powers, which the prover can't follow, so each one is checked
+// as it's made. A NaN would otherwise silence the whole array.
 type Strength = F64 where it >= 0.0 and it.is_finite()
 
 pub data Excitation {
   element: Element,
-  off_axis: F64,      // the angle from its boresight to the beam, in degrees
-  uncalibrated: F64,  // the amplitude that it would get with no calibration
-  amplitude: F64,     // its drive, from 0 to 1, relative to the strongest
-  turns: F64,         // the phase advance to give its channel, which isn't wrapped
+  off_axis: F64,   // the angle from its boresight to the beam, in degrees
+  amplitude: F64,  // from 0 to 1
+  drive: F64,      // from 0 to 1, for the attenuator to round to a code
+  turns: F64,      // the phase advance to give its channel, which isn't wrapped
 }
 
 // Regular grids are full of ties, such as two mirrored elements that are exactly at the cutoff. The
@@ -58,19 +64,19 @@ pub fn excite(design: Design) -> List<Excitation> {
 
   claim every excited in result {
     identical(excited.off_axis, off_axis(excited.element, design.beam))
-      and if excited.off_axis > design.cutoff { excited.amplitude == 0.0 }
+      and if excited.off_axis > design.cutoff { excited.drive == 0.0 }
   }
 
   claim every excited in result {
-    if design.channel(excited.element).is_dead { excited.amplitude == 0.0 }
+    if design.channel(excited.element).is_dead { excited.drive == 0.0 }
   }
 
   claim every excited in result { identical(excited.turns, -lead(design, excited.element)) }
 
-  // Unless every element is silent, the amplitudes are scaled so that the strongest is 1.
-  claim every excited in result { 0.0 <= excited.amplitude <= 1.0 }
-  claim (any excited in result { excited.amplitude == 1.0 })
-    or every excited in result { excited.amplitude == 0.0 }
+  // Unless every element is silent, the drives are scaled so that the strongest is 1.
+  claim every excited in result { 0.0 <= excited.drive <= 1.0 }
+  claim (any excited in result { excited.drive == 1.0 })
+    or every excited in result { excited.drive == 0.0 }
 
   elements = surface.place(design.surface, design.grid)
   in_use = elements.filter(element => untapered(design, element) > 0.0)
@@ -92,8 +98,8 @@ pub fn excite(design: Design) -> List<Excitation> {
     Excitation {
       element,
       off_axis: off_axis(element, design.beam),
-      uncalibrated: amplitudes[index],
-      amplitude: drives[index],
+      amplitude: amplitudes[index],
+      drive: drives[index],
       turns: -(nearer + design.channel(element).turns),
     }
   })

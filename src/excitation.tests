@@ -2,24 +2,22 @@ import ./model
 import ./samples { Sketch, Survey, ring }
 import ./surface { Grid, Surface }
 
-fn amplitudes(design: Design) -> List<F64> {
-  excite(design).map(excited => excited.amplitude.round_to(4))
-}
+fn drives(design: Design) -> List<F64> { excite(design).map(excited => excited.drive.round_to(4)) }
 
 test "an element that's exactly at the cutoff stays on, on both sides" {
-  expect amplitudes(ring) == [0.0, 0.0, 0.0, 0.0, 1.0, 1.0, 1.0, 1.0, 1.0, 0.0, 0.0, 0.0]
-  expect amplitudes(Design { ..ring, cutoff: 59.999999 })[4..9] == [0.0, 1.0, 1.0, 1.0, 0.0]
+  expect drives(ring) == [0.0, 0.0, 0.0, 0.0, 1.0, 1.0, 1.0, 1.0, 1.0, 0.0, 0.0, 0.0]
+  expect drives(Design { ..ring, cutoff: 59.999999 })[4..9] == [0.0, 1.0, 1.0, 1.0, 0.0]
 }
 
 test "each weighting uses the element's gain in its own way" {
   narrow = Design { ..ring, pattern: :cosine(2.0, 0.5) }
-  expect amplitudes(Design { ..narrow, weighting: :taper_only })[6..9] == [1.0, 1.0, 1.0]
-  expect amplitudes(Design { ..narrow, weighting: :matched })[6..9] == [1.0, 0.75, 0.25]
-  expect amplitudes(Design { ..narrow, weighting: :equalize })[6..9] == [0.5, 0.5774, 1.0]
+  expect drives(Design { ..narrow, weighting: :taper_only })[6..9] == [1.0, 1.0, 1.0]
+  expect drives(Design { ..narrow, weighting: :matched })[6..9] == [1.0, 0.75, 0.25]
+  expect drives(Design { ..narrow, weighting: :equalize })[6..9] == [0.5, 0.5774, 1.0]
 }
 
 test "equalizing boosts a nearly blind element by only 20 dB" {
-  expect amplitudes(Design { ..ring, pattern: :cosine(40.0, 40.0) })[6..9] == [0.1, 1.0, 1.0]
+  expect drives(Design { ..ring, pattern: :cosine(40.0, 40.0) })[6..9] == [0.1, 1.0, 1.0]
 }
 
 test "equalizing turns down a cone's crowded upper rows" {
@@ -29,22 +27,21 @@ test "equalizing turns down a cone's crowded upper rows" {
     grid: Grid { rows: 3, columns: 1, row_spacing: 0.5 },
   }
 
-  expect amplitudes(cone) == [1.0, 0.75, 0.5]
+  expect drives(cone) == [1.0, 0.75, 0.5]
 }
 
 test "the taper spans the elements in view, and half a spacing beyond them" {
   column = Design { ..ring, grid: Grid { rows: 3, columns: 1, row_spacing: 0.5 }, taper: :cosine }
-  expect amplitudes(column) == [0.5, 1.0, 0.5]
+  expect drives(column) == [0.5, 1.0, 0.5]
 
   // The aperture reaches sin 60° + (pi / 12) cos 60° = 0.9969 m to each side.
-  expect amplitudes(Design { ..ring, taper: :cosine })[4..9]
-    == [0.2048, 0.7054, 1.0, 0.7054, 0.2048]
+  expect drives(Design { ..ring, taper: :cosine })[4..9] == [0.2048, 0.7054, 1.0, 0.7054, 0.2048]
 }
 
 test "a beam that only grazes the elements switches none on" {
   beam = Direction { azimuth: 10.0, elevation: 90.0 }
   grazing = Design { ..ring, beam, cutoff: 90.0, weighting: each(:equalize, :matched) }
-  expect amplitudes(grazing) == List.filled(12, 0.0)
+  expect drives(grazing) == List.filled(12, 0.0)
 }
 
 test "an aperture that's edge-on is tapered along its length" {
@@ -57,7 +54,7 @@ test "an aperture that's edge-on is tapered along its length" {
     weighting: :taper_only,
   }
 
-  expect amplitudes(edge_on) == [0.5, 1.0, 0.5]
+  expect drives(edge_on) == [0.5, 1.0, 0.5]
 }
 
 test "a mast that's steered along its axis isn't silenced by a taper" {
@@ -70,18 +67,18 @@ test "a mast that's steered along its axis isn't silenced by a taper" {
     weighting: :matched,
   }
 
-  expect amplitudes(end_fire).all(amplitude => amplitude > 0.0)
+  expect drives(end_fire).all(share => share > 0.0)
 }
 
 test "elements that are off don't change the others, whatever switched them off" (sketch: Sketch) {
   // A higher exponent could make an element that's on look as if it's off.
   design = Design { ..sketch.design(), pattern: each(:isotropic, :cardioid, :cosine(1.0, 0.5)) }
-  on = excite(Design { ..design, taper: :uniform }).filter(excited => excited.amplitude > 0.0)
+  on = excite(Design { ..design, taper: :uniform }).filter(excited => excited.drive > 0.0)
   tightest = on.map(excited => excited.off_axis).max() else return
-  expect amplitudes(design) == amplitudes(Design { ..design, cutoff: tightest })
+  expect drives(design) == drives(Design { ..design, cutoff: tightest })
 }
 
-test "an element on the rim of a narrow aperture doesn't get a negative amplitude" {
+test "an element on the rim of a narrow aperture doesn't get a negative drive" {
   sliver = Design {
     ..ring,
     surface: Surface { radius: 0.3 },
@@ -92,7 +89,7 @@ test "an element on the rim of a narrow aperture doesn't get a negative amplitud
     weighting: :taper_only,
   }
 
-  expect excite(sliver).map(excited => excited.amplitude) == [1.0, 0.0, 1.0]
+  expect excite(sliver).map(excited => excited.drive) == [1.0, 0.0, 1.0]
 }
 
 test "angles and phases match spherical trigonometry" (sketch: Sketch) {
@@ -111,14 +108,14 @@ test "angles and phases match spherical trigonometry" (sketch: Sketch) {
   }
 }
 
-test "amplitudes run from 0 to 1, and the strongest is 1" (sketch: Sketch) {
-  all = excite(sketch.design()).map(excited => excited.amplitude)
-  expect all.all(amplitude => 0.0 <= amplitude <= 1.0)
-  expect all.has(1.0) or all.all(amplitude => amplitude == 0.0)
+test "drives run from 0 to 1, and the strongest is 1" (sketch: Sketch) {
+  all = excite(sketch.design()).map(excited => excited.drive)
+  expect all.all(share => 0.0 <= share <= 1.0)
+  expect all.has(1.0) or all.all(share => share == 0.0)
 }
 
-// The claims would allow any amplitudes whose strongest is 1, or none at all.
-test "amplitudes match a plain model of each weighting" (sketch: Sketch) {
+// The claims would allow any drives whose strongest is 1, or none at all.
+test "drives match a plain model of each weighting" (sketch: Sketch) {
   design = model.mild_design(sketch)
   beam = model.unit(design.beam.azimuth, design.beam.elevation)
   all = excite(design)
@@ -149,7 +146,18 @@ test "amplitudes match a plain model of each weighting" (sketch: Sketch) {
   strongest = expected.max() else panic("a grid isn't empty")
   for index, excited in all {
     relative_to_strongest = if strongest > 0.0 { expected[index] / strongest } else { 0.0 }
-    expect excited.amplitude.is_near(relative_to_strongest, 1e-9)
+    expect excited.drive.is_near(relative_to_strongest, 1e-9)
+  }
+}
+
+test "an amplitude is the drive that there would be with no calibration" (
+  sketch: Sketch,
+  survey: Survey,
+) {
+  design = sketch.design()
+  expected = excite(design).map(excited => excited.drive)
+  for given in [design, survey.of(design)] {
+    expect excite(given).map(excited => excited.amplitude) == expected
   }
 }
 
@@ -160,15 +168,15 @@ test "a drive is the unrounded amplitude over its channel's gain" (sketch: Sketc
   aperture = Aperture.of(design, elements.filter(element => untapered(design, element) > 0.0))
   strengths = elements.map(element => F64(strength(design, aperture, element)))
   full = strengths.max() else panic("a grid isn't empty")
-  drives = List.filled_by(plain.size, index => {
+  needed = List.filled_by(plain.size, index => {
     channel = channels[index] else return 0.0
     if plain[index].amplitude == 0.0 { return 0.0 }
     strengths[index] / full / model.from_db(channel.corrected_db)
   })
 
-  strongest = drives.max() else panic("a grid isn't empty")
+  strongest = needed.max() else panic("a grid isn't empty")
   for index, excited in excite(survey.of(design)) {
-    expected = if strongest > 0.0 { drives[index] / strongest } else { 0.0 }
-    expect excited.amplitude.is_near(expected, 1e-9)
+    expected = if strongest > 0.0 { needed[index] / strongest } else { 0.0 }
+    expect excited.drive.is_near(expected, 1e-9)
   }
 }

@@ -32,20 +32,16 @@ fn sources(table: WeightTable) -> List<Source> {
   design = table.design
 
   // An element that's too weak has only a drive, and one that's raised may have only a code.
-  in_use =
-    table.weights.filter(weight => weight.exact.amplitude > 0.0 or weight.attenuator_code > 0)
+  in_use = table.weights.filter(weight => weight.exact.drive > 0.0 or weight.attenuator_code > 0)
   in_use.map(weight => {
     channel = design.channel(weight.exact.element)
     Source {
       element: weight.exact.element,
       coded: Complex.polar(
-        design.attenuator.amplitude(weight.attenuator_code) * channel.gain,
+        design.attenuator.drive(weight.attenuator_code) * channel.gain,
         design.shifter.turns(weight.phase_code) + channel.turns,
       ),
-      exact: Complex.polar(
-        weight.exact.amplitude * channel.gain,
-        weight.exact.turns + channel.turns,
-      ),
+      exact: Complex.polar(weight.exact.drive * channel.gain, weight.exact.turns + channel.turns),
     }
   })
 }
@@ -73,8 +69,8 @@ pub fn beam_fields(table: WeightTable) -> (F64, F64) {
   for weight in table.weights {
     exact = weight.exact
     gain = design.pattern.gain(excitation.local_beam(exact.element, design.beam))
-    calibrated += exact.amplitude * design.channel(exact.element).gain * gain
-    ideal += exact.uncalibrated * gain
+    calibrated += exact.drive * design.channel(exact.element).gain * gain
+    ideal += exact.amplitude * gain
   }
 
   (calibrated, ideal)
@@ -84,7 +80,7 @@ pub fn beam_fields(table: WeightTable) -> (F64, F64) {
 pub type Plane = azimuth | elevation
 
 // The field's magnitude at equal steps around a full circle. The beam is at the middle sample,
-// whose index is half the size. A lone element at full amplitude, on a channel of the median gain,
+// whose index is half the size. A lone element at full drive, on a channel of the median gain,
 // gives 1 at its boresight.
 pub data Cut { plane: Plane, coded: List<F64>, exact: List<F64> }
 

@@ -49,7 +49,7 @@ test "the coded pattern comes from the codes" {
   pattern = cut(weights.compute(crude), :azimuth)
   expect pattern.exact[1800].is_near(3.0, 1e-9)
 
-  // All five are at full amplitude and phase 0. The outer two cancel the middle one.
+  // All five are at full drive and phase 0. The outer two cancel the middle one.
   expect pattern.coded[1800].is_near(F64(3.0).sqrt(), 1e-9)
 }
 
@@ -57,7 +57,7 @@ test "exact weights add up fully toward the beam" (sketch: Sketch) {
   design = Design { ..sketch.design(), pattern: :cardioid }
   table = weights.compute(design)
   expected = table.weights.sum(weight => {
-    weight.exact.amplitude * (1.0 + weight.exact.off_axis.to_radians().cos()) / 2.0
+    weight.exact.drive * (1.0 + weight.exact.off_axis.to_radians().cos()) / 2.0
   })
 
   expect field(design, sources(table), design.beam.frame().z).1.is_near(expected, 1e-6)
@@ -85,7 +85,7 @@ test "a cut matches a plain sum over the table's codes" (sketch: Sketch, plane: 
     for index, weight in table.weights {
       radiator = model.radiator(design, index)
       gain = model.gain(design, radiator.parts(toward))
-      size = design.attenuator.amplitude(weight.attenuator_code) * gain
+      size = design.attenuator.drive(weight.attenuator_code) * gain
       turns = radiator.position.dot(toward) / 0.0299792458
         + F64(weight.phase_code) / F64(design.shifter.code_count)
       re += size * (tau * turns).cos()
@@ -122,12 +122,9 @@ test "both curves match a plain sum through the measured channels" (
       for index, weight in table.weights {
         channel = channels[index] else continue
         (drive, shift) = if is_coded {
-          (
-            design.attenuator.amplitude(weight.attenuator_code),
-            design.shifter.turns(weight.phase_code),
-          )
+          (design.attenuator.drive(weight.attenuator_code), design.shifter.turns(weight.phase_code))
         } else {
-          (weight.exact.amplitude, weight.exact.turns)
+          (weight.exact.drive, weight.exact.turns)
         }
 
         radiator = model.radiator(design, index)

@@ -1,4 +1,4 @@
-// Turns exact amplitudes and phases into the codes that an attenuator and a phase shifter take.
+// Turns exact drives and phases into the codes that an attenuator and a phase shifter take.
 
 // A code fits in a 32-bit register.
 pub type MaxCode = Int where 1 <= it <= 4_294_967_295
@@ -6,14 +6,14 @@ pub type CodeCount = Int where 1 <= it <= 4_294_967_296
 
 pub type StepDb = F64 where it > 0.0 and it.is_finite(), "has to be above 0"
 
-// Code 0 is off, and `max_code` is full amplitude. Each code below that is `step_db` weaker than
-// the one above it, or with no step, the amplitude is in proportion to the code.
+// Code 0 is off, and `max_code` is full drive. Each code below that is `step_db` weaker than
+// the one above it, or with no step, the drive is in proportion to the code.
 // With a `min_code`, the codes from 1 up to just below it aren't used.
 pub data Attenuator { max_code: MaxCode, step_db: StepDb? = none, min_code: MaxCode? = none }
   where (min_code else 1) <= max_code
 
-// Returns the amplitude that a code gives, from 0 to 1.
-pub fn Attenuator.amplitude(self, code: Int) -> F64 {
+// Returns the drive that a code gives, from 0 to 1.
+pub fn Attenuator.drive(self, code: Int) -> F64 {
   if code == 0 { 0.0 } else { @level(F64(code)) }
 }
 
@@ -23,42 +23,41 @@ fn Attenuator.level(self, position: F64) -> F64 {
   F64(10.0).pow((position - F64(@max_code)) * step_db / 20.0)
 }
 
-// The lowest amplitude that counts as halfway from the code below to this one. A drive is rounded
+// The lowest drive that counts as halfway from the code below to this one. A drive is rounded
 // to 12 places, and the angles and positions that it comes from can take off a little more.
 fn Attenuator.threshold(self, code: Int) -> F64 { @level(F64(code) - 0.5) * (1.0 - 1e-11) - 5e-13 }
 
-// Whether an amplitude is at least as near to this code, or to one above it, as to the code below.
-fn Attenuator.reaches(self, amplitude: F64, code: Int) -> Bool {
-  // However the level rounds or underflows, full amplitude reaches it and silence doesn't.
-  amplitude >= 1.0 or (amplitude > 0.0 and amplitude >= @threshold(code))
+// Whether a drive is at least as near to this code, or to one above it, as to the code below.
+fn Attenuator.reaches(self, drive: F64, code: Int) -> Bool {
+  // However the level rounds or underflows, full drive reaches it and silence doesn't.
+  drive >= 1.0 or (drive > 0.0 and drive >= @threshold(code))
 }
 
 // Returns the nearest code on the attenuator's scale. A tie goes to the higher one.
-pub fn Attenuator.code(self, amplitude: F64) -> Int {
+pub fn Attenuator.code(self, drive: F64) -> Int {
   claim 0 <= result <= @max_code
-  claim if amplitude <= 0.0 { result == 0 }
-  claim if amplitude >= 1.0 { result == @max_code }
+  claim if drive <= 0.0 { result == 0 }
+  claim if drive >= 1.0 { result == @max_code }
 
   // On a linear scale, it's off by at most half a code, and the rounding that makes a tie.
-  claim if @step_db is none and 0.0 <= amplitude <= 1.0 {
-    (F64(result) - amplitude * F64(@max_code)).abs()
-      <= 0.5 + (5.1e-13 + 1e-11 * amplitude) * F64(@max_code)
+  claim if @step_db is none and 0.0 <= drive <= 1.0 {
+    (F64(result) - drive * F64(@max_code)).abs() <= 0.5 + (5.1e-13 + 1e-11 * drive) * F64(@max_code)
   }
 
-  // A tie goes up, even if rounding the amplitude to 12 places has left it short of halfway.
-  claim if @step_db is none and 0.0 < amplitude < 1.0 and result < @max_code {
-    (amplitude + 5e-13) * F64(@max_code) < F64(result) + 0.5
+  // A tie goes up, even if rounding the drive to 12 places has left it short of halfway.
+  claim if @step_db is none and 0.0 < drive < 1.0 and result < @max_code {
+    (drive + 5e-13) * F64(@max_code) < F64(result) + 0.5
   }
 
-  // On either scale, the amplitude is between the levels that are half a code to each side, once
+  // On either scale, the drive is between the levels that are half a code to each side, once
   // that rounding is taken off them.
-  claim if 0.0 < amplitude < 1.0 {
-    (result == 0 or amplitude >= @level(F64(result) - 0.5) * (1.0 - 1e-11) - 5e-13)
+  claim if 0.0 < drive < 1.0 {
+    (result == 0 or drive >= @level(F64(result) - 0.5) * (1.0 - 1e-11) - 5e-13)
       and (result == @max_code
-        or not amplitude >= @level(F64(result + 1) - 0.5) * (1.0 - 1e-11) - 5e-13)
+        or not drive >= @level(F64(result + 1) - 0.5) * (1.0 - 1e-11) - 5e-13)
   }
 
-  @search(amplitude, 0, @max_code)
+  @search(drive, 0, @max_code)
 }
 
 // Returns `min_code` in place of any code below it, even 0.
@@ -67,21 +66,21 @@ pub fn Attenuator.raise(self, code: Int) -> Int {
   max(code, min_code)
 }
 
-// A binary search keeps amplitudes in order however `level` rounds, which a logarithm wouldn't
-// guarantee: where two searches part, the stronger amplitude takes the upper half.
-fn Attenuator.search(self, amplitude: F64, low: Int, high: Int) -> Int {
+// A binary search keeps drives in order however `level` rounds, which a logarithm wouldn't
+// guarantee: where two searches part, the stronger drive takes the upper half.
+fn Attenuator.search(self, drive: F64, low: Int, high: Int) -> Int {
   require 0 <= low <= high <= @max_code
   claim low <= result <= high
-  claim result == low or @reaches(amplitude, result)
-  claim result == high or not @reaches(amplitude, result + 1)
+  claim result == low or @reaches(drive, result)
+  claim result == high or not @reaches(drive, result + 1)
   decreases high - low
 
   if low == high { return low }
   middle = (low + high + 1) / 2
-  if @reaches(amplitude, middle) {
-    @search(amplitude, middle, high)
+  if @reaches(drive, middle) {
+    @search(drive, middle, high)
   } else {
-    @search(amplitude, low, middle - 1)
+    @search(drive, low, middle - 1)
   }
 }
 

@@ -10,8 +10,8 @@ test "a linear attenuator rounds to the nearest code" {
 test "a stepped attenuator rounds to the nearest step, and is off below its range" {
   levels = [0.0, -0.24, -0.26, -6.0, -31.0, -31.24, -31.26]
   expect levels.map(db => half_db.code(from_db(db))) == [63, 63, 62, 51, 1, 1, 0]
-  expect half_db.amplitude(51).is_near(from_db(-6.0), 1e-12)
-  expect half_db.amplitude(0) == 0.0
+  expect half_db.drive(51).is_near(from_db(-6.0), 1e-12)
+  expect half_db.drive(0) == 0.0
 }
 
 test "a tie between two codes goes to the higher one" {
@@ -30,12 +30,12 @@ test "a stepped code is within half a step in dB" (max_code: MaxCode, step: u8, 
   expect code == 0 or steps_too_low >= -0.500001 - rounding_db / step_db
 }
 
-test "each code's own amplitude gives that code" {
+test "each code's own drive gives that code" {
   attenuator = each(linear, half_db, Attenuator { max_code: 1 })
-  for code in 0..=attenuator.max_code { expect attenuator.code(attenuator.amplitude(code)) == code }
+  for code in 0..=attenuator.max_code { expect attenuator.code(attenuator.drive(code)) == code }
 }
 
-test "full amplitude gets the top code, and silence gets zero" (attenuator: Attenuator) {
+test "full drive gets the top code, and silence gets zero" (attenuator: Attenuator) {
   expect attenuator.code(1.0) == attenuator.max_code
   expect attenuator.code(0.0) == 0
 }

@@ -29,7 +29,7 @@ fn Layer.range(self, design: Design) -> (Int, Int) {
   }
 }
 
-// Amplitude runs from dark violet to bright yellow. Phase goes around the hues, since it wraps.
+// Drive runs from dark violet to bright yellow. Phase goes around the hues, since it wraps.
 fn Layer.color(self, design: Design, code: Int) -> Text {
   match self {
     :attenuator => {

@@ -13,6 +13,7 @@ fn phase_degrees(weight: Weight) -> F64 {
   (weight.exact.turns * 360.0).round_to(3).floor_mod(360.0)
 }
 
+// The column that's headed `amplitude` holds the drive.
 pub fn table_csv(table: WeightTable) -> Text {
   var csv =
     "row,column,attenuator_code,phase_code,status,amplitude,phase_deg,off_axis_deg,x_m,y_m,z_m\n"
@@ -25,7 +26,7 @@ pub fn table_csv(table: WeightTable) -> Text {
       "{weight.attenuator_code}",
       "{weight.phase_code}",
       weight.status(table.design).name,
-      fixed(exact.amplitude, 6),
+      fixed(exact.drive, 6),
       fixed(phase_degrees(weight), 3),
       fixed(exact.off_axis, 3),
       fixed(element.position.x, 6),
@@ -53,7 +54,7 @@ spec fn count_lines(table: WeightTable) -> [u8] {
 spec fn raised_line(table: WeightTable) -> [u8] {
   attenuator = table.design.attenuator
   changed =
-    table.weights.count(weight => weight.attenuator_code != attenuator.code(weight.exact.amplitude))
+    table.weights.count(weight => weight.attenuator_code != attenuator.code(weight.exact.drive))
   if attenuator.min_code is some(min_code) {
     "raised: {changed} to code {min_code}\n".bytes
   } else {

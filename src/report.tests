@@ -136,7 +136,7 @@ test "each line of the CSV reads back as its element's weight" (sketch: Sketch) 
     expect status == weight.status(design).name
 
     exact = weight.exact
-    expect number(amplitude).is_near(exact.amplitude, 5.01e-7)
+    expect number(amplitude).is_near(exact.drive, 5.01e-7)
     expect number(off_axis).is_near(exact.off_axis, 5.01e-4)
     for axis, cell in [x, y, z] {
       expect number(cell).is_near(exact.element.position.component(axis), 5.01e-7)

@@ -28,9 +28,9 @@ pub fn Weight.status(self, design: Design) -> Status {
 // code. That's the only tie that can give two different codes.
 spec fn is_no_stronger(design: Design, a: Weight, b: Weight) -> Bool {
   if design.attenuator.min_code is not none and b.status(design) is :beyond_horizon | :dead {
-    a.exact.amplitude < b.exact.amplitude
+    a.exact.drive < b.exact.drive
   } else {
-    a.exact.amplitude <= b.exact.amplitude
+    a.exact.drive <= b.exact.drive
   }
 }
 
@@ -82,7 +82,7 @@ pub type WeightTable { pub readonly design: Design, pub readonly weights: List<W
 
   // A code is never below the one that its drive rounds to. It's above that only to be the lowest.
   claim every weight in @weights {
-    rounded = @design.attenuator.code(weight.exact.amplitude)
+    rounded = @design.attenuator.code(weight.exact.drive)
     weight.attenuator_code == rounded
       or (weight.attenuator_code > rounded
         and @design.attenuator.min_code == weight.attenuator_code)
@@ -90,10 +90,10 @@ pub type WeightTable { pub readonly design: Design, pub readonly weights: List<W
 
   // The strongest element is at full power, unless every element is silent.
   claim (any weight in @weights { weight.attenuator_code == @design.attenuator.max_code })
-    or every weight in @weights { weight.exact.amplitude == 0.0 }
+    or every weight in @weights { weight.exact.drive == 0.0 }
 
-  // Any two amplitudes can be compared, since none is NaN, and quantizing never swaps them.
-  claim every weight in @weights { 0.0 <= weight.exact.amplitude <= 1.0 }
+  // Any two drives can be compared, since none is NaN, and quantizing never swaps them.
+  claim every weight in @weights { 0.0 <= weight.exact.drive <= 1.0 }
   claim every a in @weights {
     every b in @weights {
       if is_no_stronger(@design, a, b) { a.attenuator_code <= b.attenuator_code }
@@ -130,7 +130,7 @@ pub fn compute(design: Design) -> WeightTable {
       if is_no_stronger(design, a, b) { a.attenuator_code <= b.attenuator_code }
     }
   } by {
-    hardware.quantizing_keeps_order(design.attenuator, a.exact.amplitude, b.exact.amplitude)
+    hardware.quantizing_keeps_order(design.attenuator, a.exact.drive, b.exact.drive)
   }
 
   WeightTable { design, weights }
@@ -156,12 +156,12 @@ pub proof fn raising_keeps_phase_codes(design: Design, index: Int) {
 
 fn attenuator_code(design: Design, exact: Excitation) -> Int {
   if exact.off_axis > design.cutoff or design.channel(exact.element).is_dead { return 0 }
-  design.attenuator.raise(design.attenuator.code(exact.amplitude))
+  design.attenuator.raise(design.attenuator.code(exact.drive))
 }
 
 // Whether the attenuator's lowest code took the place of the one that the drive rounds to.
 pub fn Weight.is_raised(self, design: Design) -> Bool {
-  @attenuator_code != design.attenuator.code(@exact.amplitude)
+  @attenuator_code != design.attenuator.code(@exact.drive)
 }
 
 pub data Counts { active: Int, beyond_horizon: Int, too_weak: Int, dead: Int }

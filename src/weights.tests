@@ -91,7 +91,7 @@ test "no calibration switches on an element that's off, or changes a dead one's 
   for index, weight in compute(survey.of(design)).weights {
     if channels[index] is none or plain[index].status(design) == :beyond_horizon {
       expect weight.attenuator_code == 0
-    } else if plain[index].exact.amplitude == 0.0 {
+    } else if plain[index].exact.drive == 0.0 {
       expect weight.attenuator_code == (design.attenuator.min_code else 0)
     }
 
