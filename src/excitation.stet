@@ -16,9 +16,9 @@ import ./surface { Direction, Element, Vector }
 // doesn't push all the others to the bottom of the attenuator's range.
 const max_boost = 10.0
 
-// A strength comes from cosines and powers, which the prover can't follow, so each one is checked
-// as it's made. A NaN would otherwise silence the whole array.
-type Strength = F64 where it >= 0.0 and it.is_finite()
+// A strength, or a drive before it's scaled. These come from cosines and powers, which the prover
+// can't follow, so each one is checked as it's made. A NaN would otherwise silence the whole array.
+type Magnitude = F64 where it >= 0.0 and it.is_finite()
 
 pub data Excitation {
   element: Element,
@@ -83,63 +83,26 @@ pub fn excite(design: Design) -> List<Excitation> {
   aperture = Aperture.of(design, in_use)
   strengths = elements.map(element => strength(design, aperture, element))
   amplitudes = normalize(strengths)
-
-  // A drive is rounded only once. A calibration would magnify the rounding of its amplitude, by
-  // enough to take it off a tie between two codes.
-  strongest = strengths.max() else 0.0
   drives = normalize(List.filled_by(elements.size, index => {
-    unrounded = if amplitudes[index] == 0.0 { 0.0 } else { strengths[index] / strongest }
-    drive(unrounded, design.channel(elements[index]))
+    unscaled_drive(amplitudes[index], design.channel(elements[index]))
   }))
 
+  // Rounding comes last. A calibration would magnify an amplitude's rounding, by enough to take its
+  // drive off a tie between two codes.
   List.filled_by(elements.size, index => {
     element = elements[index]
     nearer = element.position.dot(design.beam.frame().z) / design.wavelength()
     Excitation {
       element,
       off_axis: off_axis(element, design.beam),
-      amplitude: amplitudes[index],
-      drive: drives[index],
+      amplitude: round_share(amplitudes[index]),
+      drive: round_share(drives[index]),
       turns: -(nearer + design.channel(element).turns),
     }
   })
 }
 
-// Returns what a channel has to be given, for it to put out an amplitude.
-fn drive(amplitude: F64, channel: Channel) -> Strength {
-  claim if amplitude == 0.0 or channel.is_dead { result == 0.0 }
-
-  if channel.is_dead { 0.0 } else { amplitude / channel.assumed_gain }
-}
-
-// Scales the strengths so that the largest is 1, unless they're all 0.
-fn normalize(strengths: [Strength]) -> List<F64> {
-  claim result.size == strengths.size
-  claim every index, amplitude in result {
-    0.0 <= amplitude <= 1.0 and if strengths[index] == 0.0 { amplitude == 0.0 }
-  }
-
-  claim if strengths.any(strength => strength > 0.0) {
-    any amplitude in result { amplitude == 1.0 }
-  }
-
-  strongest = strengths.max() else 0.0
-  strengths.map(strength => relative(strength, strongest))
-}
-
-fn relative(strength: Strength, strongest: Strength) -> F64 {
-  require strength <= strongest
-  claim 0.0 <= result <= 1.0
-  claim if strength == 0.0 { result == 0.0 }
-  claim if 0.0 < strength and strength == strongest { result == 1.0 }
-
-  if strength == 0.0 { return 0.0 }
-
-  // This rounds to 12 places. The prover can't follow `round_to`.
-  (strength / strongest * 1e12).round() / 1e12
-}
-
-fn strength(design: Design, aperture: Aperture, element: Element) -> Strength {
+fn strength(design: Design, aperture: Aperture, element: Element) -> Magnitude {
   claim if is_beyond_horizon(design, element) { result == 0.0 }
 
   full = untapered(design, element)
@@ -149,7 +112,7 @@ fn strength(design: Design, aperture: Aperture, element: Element) -> Strength {
 }
 
 // Returns 0 for an element that the cutoff or the weighting switches off.
-fn untapered(design: Design, element: Element) -> Strength {
+fn untapered(design: Design, element: Element) -> Magnitude {
   claim if is_beyond_horizon(design, element) { result == 0.0 }
 
   if is_beyond_horizon(design, element) { return 0.0 }
@@ -163,4 +126,48 @@ fn untapered(design: Design, element: Element) -> Strength {
     // An element's share of the surface is in proportion to the radius of its row.
     :equalize => design.surface.radius_at(element.slant) * min(local.z / gain, max_boost)
   }
+}
+
+// Returns what a channel has to be given, for it to put out an amplitude. An amplitude that rounds
+// to 0 is only noise, which no calibration may boost.
+fn unscaled_drive(amplitude: F64, channel: Channel) -> Magnitude {
+  require 0.0 <= amplitude <= 1.0
+  claim if amplitude == 0.0 or channel.is_dead { result == 0.0 }
+
+  if channel.is_dead or round_share(amplitude) == 0.0 { return 0.0 }
+  amplitude / channel.assumed_gain
+}
+
+// Scales the magnitudes so that the largest is 1, unless they're all 0.
+fn normalize(magnitudes: [Magnitude]) -> List<F64> {
+  claim result.size == magnitudes.size
+  claim every index, share in result {
+    0.0 <= share <= 1.0 and if magnitudes[index] == 0.0 { share == 0.0 }
+  }
+
+  claim if magnitudes.any(magnitude => magnitude > 0.0) {
+    any share in result { share == 1.0 }
+  }
+
+  largest = magnitudes.max() else 0.0
+  magnitudes.map(magnitude => relative(magnitude, largest))
+}
+
+fn relative(magnitude: Magnitude, largest: Magnitude) -> F64 {
+  require magnitude <= largest
+  claim 0.0 <= result <= 1.0
+  claim if magnitude == 0.0 { result == 0.0 }
+  claim if 0.0 < magnitude and magnitude == largest { result == 1.0 }
+
+  if magnitude == 0.0 { 0.0 } else { magnitude / largest }
+}
+
+// Rounds an amplitude or a drive to 12 places.
+fn round_share(share: F64) -> F64 {
+  require 0.0 <= share <= 1.0
+  claim 0.0 <= result <= 1.0
+  claim if share == 0.0 or share == 1.0 { result == share }
+
+  // The prover can't follow `round_to`.
+  (share * 1e12).round() / 1e12
 }

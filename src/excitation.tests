@@ -1,5 +1,5 @@
 import ./model
-import ./samples { Sketch, Survey, ring }
+import ./samples { Sketch, Survey, calibrated, ring }
 import ./surface { Grid, Surface }
 
 fn drives(design: Design) -> List<F64> { excite(design).map(excited => excited.drive.round_to(4)) }
@@ -179,4 +179,11 @@ test "a drive is the unrounded amplitude over its channel's gain" (sketch: Sketc
     expected = if strongest > 0.0 { needed[index] / strongest } else { 0.0 }
     expect excited.drive.is_near(expected, 1e-9)
   }
+}
+
+test "no calibration boosts an amplitude that rounds to 0" {
+  // The amplitudes in view are 1 in the middle, 0.866^200 beside it, and far less at the ends.
+  narrow = Design { ..ring, pattern: :cosine(200.0, 200.0), weighting: :matched }
+  boosted = calibrated(narrow, [none, :working(-100.0, 0.0), none, none], max_correction: 100.0)
+  expect excite(boosted)[5..7].map(excited => excited.drive) == [0.0, 1.0]
 }
