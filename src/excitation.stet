@@ -22,6 +22,7 @@ type Magnitude = F64 where it >= 0.0 and it.is_finite()
 
 pub data Excitation {
   element: Element,
+  held_off: HeldOff?,
   off_axis: F64,   // the angle from its boresight to the beam, in degrees
   amplitude: F64,  // from 0 to 1
   drive: F64,      // from 0 to 1, for the attenuator to round to a code
@@ -38,6 +39,19 @@ pub fn local_beam(element: Element, beam: Direction) -> Vector {
 pub fn off_axis(element: Element, beam: Direction) -> F64 {
   radians = space.angle_between(local_beam(element, beam), vec3(0.0, 0.0, 1.0))
   surface.round_angle(radians.to_degrees())
+}
+
+// Why an element has to get attenuator code 0, whatever the options are.
+//
+// Its drive is 0 too, but that isn't enough to keep it off. `--attenuator-min` raises any other
+// element whose drive is 0, such as one that's edge-on to the beam. So the reason is kept in the
+// Excitation, where the element's code and its status both go by it.
+pub type HeldOff = beyond_horizon | dead
+
+fn held_off(design: Design, element: Element) -> HeldOff? {
+  if is_beyond_horizon(design, element) { return :beyond_horizon }
+  if design.channel(element).is_dead { return :dead }
+  none
 }
 
 fn is_beyond_horizon(design: Design, element: Element) -> Bool {
@@ -71,6 +85,12 @@ pub fn excite(design: Design) -> List<Excitation> {
     if design.channel(excited.element).is_dead { excited.drive == 0.0 }
   }
 
+  claim every excited in result {
+    (excited.held_off == :beyond_horizon) == (excited.off_axis > design.cutoff)
+      and (excited.held_off is none)
+        == not (excited.off_axis > design.cutoff or design.channel(excited.element).is_dead)
+  }
+
   claim every excited in result { identical(excited.turns, -lead(design, excited.element)) }
 
   // Unless every element is silent, the drives are scaled so that the strongest is 1.
@@ -79,11 +99,13 @@ pub fn excite(design: Design) -> List<Excitation> {
     or every excited in result { excited.drive == 0.0 }
 
   elements = surface.place(design.surface, design.grid)
+  holds = elements.map(element => held_off(design, element))
   in_use = elements.filter(element => untapered(design, element) > 0.0)
   aperture = Aperture.of(design, in_use)
   strengths = elements.map(element => strength(design, aperture, element))
   amplitudes = normalize(strengths)
   drives = normalize(List.filled_by(elements.size, index => {
+    if holds[index] is not none { return 0.0 }
     unscaled_drive(amplitudes[index], design.channel(elements[index]))
   }))
 
@@ -94,6 +116,7 @@ pub fn excite(design: Design) -> List<Excitation> {
     nearer = element.position.dot(design.beam.frame().z) / design.wavelength()
     Excitation {
       element,
+      held_off: holds[index],
       off_axis: off_axis(element, design.beam),
       amplitude: round_share(amplitudes[index]),
       drive: round_share(drives[index]),
@@ -111,7 +134,8 @@ fn strength(design: Design, aperture: Aperture, element: Element) -> Magnitude {
   design.taper.at(across) * design.taper.at(up) * full
 }
 
-// Returns 0 for an element that the cutoff or the weighting switches off.
+// Returns 0 for an element that the cutoff or the weighting switches off. A dead channel keeps its
+// strength, so that the taper doesn't move.
 fn untapered(design: Design, element: Element) -> Magnitude {
   claim if is_beyond_horizon(design, element) { result == 0.0 }
 
@@ -128,14 +152,13 @@ fn untapered(design: Design, element: Element) -> Magnitude {
   }
 }
 
-// Returns what a channel has to be given, for it to put out an amplitude. An amplitude that rounds
+// Returns what a working channel has to be given, for it to put out an amplitude. One that rounds
 // to 0 is only noise, which no calibration may boost.
 fn unscaled_drive(amplitude: F64, channel: Channel) -> Magnitude {
   require 0.0 <= amplitude <= 1.0
-  claim if amplitude == 0.0 or channel.is_dead { result == 0.0 }
+  claim if amplitude == 0.0 { result == 0.0 }
 
-  if channel.is_dead or round_share(amplitude) == 0.0 { return 0.0 }
-  amplitude / channel.assumed_gain
+  if round_share(amplitude) == 0.0 { 0.0 } else { amplitude / channel.assumed_gain }
 }
 
 // Scales the magnitudes so that the largest is 1, unless they're all 0.

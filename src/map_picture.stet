@@ -52,7 +52,7 @@ fn Layer.fill(self, design: Design, weight: Weight) -> Text {
     :phase => weight.phase_code
   }
 
-  match weight.status(design) {
+  match weight.status() {
     :active => @color(design, code)
     :beyond_horizon => beyond_horizon_color
     :too_weak => too_weak_color

@@ -25,7 +25,7 @@ pub fn table_csv(table: WeightTable) -> Text {
       "{element.column}",
       "{weight.attenuator_code}",
       "{weight.phase_code}",
-      weight.status(table.design).name,
+      weight.status().name,
       fixed(exact.drive, 6),
       fixed(phase_degrees(weight), 3),
       fixed(exact.off_axis, 3),
@@ -43,8 +43,8 @@ pub fn table_csv(table: WeightTable) -> Text {
 spec fn count_lines(table: WeightTable) -> [u8] {
   on = table.weights.count(weight => weight.attenuator_code != 0)
   off = table.weights.size - on
-  beyond = table.weights.count(weight => weight.status(table.design) == :beyond_horizon)
-  dead = table.weights.count(weight => weight.status(table.design) == :dead)
+  beyond = table.weights.count(weight => weight.status() == :beyond_horizon)
+  dead = table.weights.count(weight => weight.status() == :dead)
   "elements: {table.weights.size}\nactive: {on}\n".bytes
     + "inactive: {off} ({beyond} beyond the horizon, {off - beyond - dead} too weak".bytes
     + if table.design.calibration is none { ")\n".bytes } else { ", {dead} dead)\n".bytes }

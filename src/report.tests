@@ -133,7 +133,7 @@ test "each line of the CSV reads back as its element's weight" (sketch: Sketch) 
       lines[index + 1] else panic("a line has 11 cells")
     expect (row.to_int(), column.to_int()) == (index / sketch.columns, index % sketch.columns)
     expect (attenuator.to_int(), phase.to_int()) == (weight.attenuator_code, weight.phase_code)
-    expect status == weight.status(design).name
+    expect status == weight.status().name
 
     exact = weight.exact
     expect number(amplitude).is_near(exact.drive, 5.01e-7)

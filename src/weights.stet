@@ -10,24 +10,22 @@ pub data Weight { exact: Excitation, attenuator_code: Int, phase_code: Int }
 // channel, but its drive rounds to code 0, and there's no lowest code to raise it to.
 pub type Status = active | beyond_horizon | too_weak | dead
 
-pub fn Weight.status(self, design: Design) -> Status {
+pub fn Weight.status(self) -> Status {
   claim (result == :active) == (@attenuator_code != 0)
 
-  if @attenuator_code != 0 {
-    :active
-  } else if @exact.off_axis > design.cutoff {
-    :beyond_horizon
-  } else if design.channel(@exact.element).is_dead {
-    :dead
-  } else {
-    :too_weak
+  if @attenuator_code != 0 { return :active }
+  match @exact.held_off {
+    some(:beyond_horizon) => :beyond_horizon
+    some(:dead) => :dead
+    none => :too_weak
   }
 }
 
-// A drive of 0 is a tie between an element that's held off and one that's raised to the lowest
-// code. That's the only tie that can give two different codes.
+// Whether `a`'s code has to be at most `b`'s. That's so if its drive is, except in one case. With a
+// lowest code, both drives can be 0, and yet `a` is raised while `b` is held off
+// (see `excitation.HeldOff`).
 spec fn is_no_stronger(design: Design, a: Weight, b: Weight) -> Bool {
-  if design.attenuator.min_code is not none and b.status(design) is :beyond_horizon | :dead {
+  if design.attenuator.min_code is not none and b.status() is :beyond_horizon | :dead {
     a.exact.drive < b.exact.drive
   } else {
     a.exact.drive <= b.exact.drive
@@ -45,13 +43,13 @@ pub type WeightTable { pub readonly design: Design, pub readonly weights: List<W
   // An element beyond the horizon is off, and is counted as such.
   claim every weight in @weights {
     if excitation.off_axis(weight.exact.element, @design.beam) > @design.cutoff {
-      weight.attenuator_code == 0 and weight.status(@design) == :beyond_horizon
+      weight.attenuator_code == 0 and weight.status() == :beyond_horizon
     }
   }
 
   // No other element is counted as beyond it.
   claim every weight in @weights {
-    if weight.status(@design) == :beyond_horizon {
+    if weight.status() == :beyond_horizon {
       excitation.off_axis(weight.exact.element, @design.beam) > @design.cutoff
     }
   }
@@ -63,7 +61,7 @@ pub type WeightTable { pub readonly design: Design, pub readonly weights: List<W
 
   // Those within the horizon are counted as dead, and no other element is.
   claim every weight in @weights {
-    (weight.status(@design) == :dead)
+    (weight.status() == :dead)
       == (@design.channel(weight.exact.element).is_dead
         and not excitation.off_axis(weight.exact.element, @design.beam) > @design.cutoff)
   }
@@ -76,7 +74,7 @@ pub type WeightTable { pub readonly design: Design, pub readonly weights: List<W
   claim if @design.attenuator.min_code is some(min_code) {
     every weight in @weights {
       (weight.attenuator_code == 0 or weight.attenuator_code >= min_code)
-        and weight.status(@design) != :too_weak
+        and weight.status() != :too_weak
     }
   }
 
@@ -155,7 +153,7 @@ pub proof fn raising_keeps_phase_codes(design: Design, index: Int) {
 }
 
 fn attenuator_code(design: Design, exact: Excitation) -> Int {
-  if exact.off_axis > design.cutoff or design.channel(exact.element).is_dead { return 0 }
+  if exact.held_off is not none { return 0 }  // The lowest code would switch it on.
   design.attenuator.raise(design.attenuator.code(exact.drive))
 }
 
@@ -168,13 +166,13 @@ pub data Counts { active: Int, beyond_horizon: Int, too_weak: Int, dead: Int }
 
 pub fn WeightTable.counts(self) -> Counts {
   claim result.active == @weights.count(weight => weight.attenuator_code != 0)
-  claim result.beyond_horizon == @weights.count(weight => weight.status(@design) == :beyond_horizon)
-  claim result.dead == @weights.count(weight => weight.status(@design) == :dead)
+  claim result.beyond_horizon == @weights.count(weight => weight.status() == :beyond_horizon)
+  claim result.dead == @weights.count(weight => weight.status() == :dead)
   claim result.active + result.beyond_horizon + result.too_weak + result.dead == @weights.size
 
   var counts = Counts { active: 0, beyond_horizon: 0, too_weak: 0, dead: 0 }
   for weight in @weights {
-    match weight.status(@design) {
+    match weight.status() {
       :active => counts.active += 1
       :beyond_horizon => counts.beyond_horizon += 1
       :too_weak => counts.too_weak += 1

@@ -20,7 +20,7 @@ test "an element that rounds to code 0 is counted as inactive" {
 test "a dead channel is counted as dead, unless it's beyond the horizon" {
   // Of the five elements in view, the outer two are dead, and one is too strong to need any drive.
   table = compute(calibrated(ring, [:dead, :working(60.0, 0.0), none, none]))
-  expect table.weights[..9].map(weight => weight.status(table.design))
+  expect table.weights[..9].map(weight => weight.status())
     == List.filled(4, Status.beyond_horizon) + [:dead, :too_weak, :active, :active, :dead]
   expect table.counts() == Counts { active: 2, beyond_horizon: 7, too_weak: 1, dead: 2 }
 }
@@ -45,7 +45,7 @@ test "no active element faces further from the beam than the cutoff" (sketch: Sk
     apart = (weight.exact.element.azimuth - design.beam.azimuth).to_radians()
     cosine = lean.cos() * elevation.cos() * apart.cos() + lean.sin() * elevation.sin()
     is_beyond = cosine < design.cutoff.to_radians().cos() - 1e-12
-    expect is_beyond == (weight.status(design) == :beyond_horizon)
+    expect is_beyond == (weight.status() == :beyond_horizon)
     if is_beyond { expect weight.attenuator_code == 0 }
   }
 }
@@ -89,7 +89,7 @@ test "no calibration switches on an element that's off, or changes a dead one's 
   design = sketch.design()
   (plain, channels) = (compute(design).weights, model.channels(design, survey))
   for index, weight in compute(survey.of(design)).weights {
-    if channels[index] is none or plain[index].status(design) == :beyond_horizon {
+    if channels[index] is none or plain[index].status() == :beyond_horizon {
       expect weight.attenuator_code == 0
     } else if plain[index].exact.drive == 0.0 {
       expect weight.attenuator_code == (design.attenuator.min_code else 0)
@@ -153,7 +153,7 @@ test "a lowest code changes only the low attenuator codes of working elements in
   min_code = min(wanted, plain.attenuator.max_code)
   raised = compute(with_min_code(plain, min_code)).weights
   for index, before in compute(plain).weights {
-    expected = match before.status(plain) {
+    expected = match before.status() {
       :beyond_horizon | :dead => 0
       :active if before.attenuator_code >= min_code => before.attenuator_code
       :active | :too_weak => min_code
