@@ -1,5 +1,6 @@
 import math { pi }
 import ./hardware { Attenuator, PhaseShifter }
+import ./lobes
 import ./model
 import ./samples { Sketch, Survey, calibrated, ring, with_min_code }
 import ./surface { Direction, Grid }
@@ -36,6 +37,21 @@ test "an element's pattern turns with it" {
 
   off_center = weights.compute(Design { ..pair, beam: Direction { azimuth: 25.0, elevation: 0.0 } })
   expect cut(off_center, :azimuth).coded[2000].is_near(1.0, 1e-9)
+}
+
+test "elements that are edge-on to a whole cut add nothing to it" {
+  // Two columns are exactly 90 degrees from the beam, and the cutoff decides whether they're on.
+  design = Design {
+    ..ring,
+    grid: Grid { rows: 4, columns: 12, row_spacing: 0.5 },
+    pattern: each(:cosine(0.0, 0.0), :cosine(0.1, 0.1)),
+    weighting: :taper_only,
+    beam: Direction { azimuth: each(15.0, 45.0, 75.0), elevation: 10.0 },
+  }
+
+  with_them = cut(weights.compute(Design { ..design, cutoff: 90.0 }), :elevation)
+  without = cut(weights.compute(Design { ..design, cutoff: 89.0 }), :elevation)
+  expect lobes.measure(with_them.coded) == lobes.measure(without.coded)
 }
 
 test "the coded pattern comes from the codes" {
