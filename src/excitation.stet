@@ -10,6 +10,7 @@ import extra/space
 import ./aperture { Aperture }
 import ./calibration { Channel }
 import ./design { Design }
+import ./hardware { drive_parts }
 import ./surface { Direction, Element, Vector }
 
 // Equalizing boosts an element by at most 20 dB, so that one that's nearly blind toward the beam
@@ -185,12 +186,13 @@ fn relative(magnitude: Magnitude, largest: Magnitude) -> F64 {
   if magnitude == 0.0 { 0.0 } else { magnitude / largest }
 }
 
-// Rounds an amplitude or a drive to 12 places.
+// Rounds an amplitude or a drive to 12 places. The attenuator's allowance for ties is made to cover
+// this rounding, so a change here needs one in `Attenuator.threshold` and its claims.
 fn round_share(share: F64) -> F64 {
   require 0.0 <= share <= 1.0
   claim 0.0 <= result <= 1.0
   claim if share == 0.0 or share == 1.0 { result == share }
 
   // The prover can't follow `round_to`.
-  (share * 1e12).round() / 1e12
+  (share * drive_parts).round() / drive_parts
 }

@@ -6,6 +6,16 @@ pub type CodeCount = Int where 1 <= it <= 4_294_967_296
 
 pub type StepDb = F64 where it > 0.0 and it.is_finite(), "has to be above 0"
 
+// A drive is rounded to 12 places: `excitation.round_share` makes it a whole number of this many
+// parts. README.md gives the allowance for ties that follows from that.
+pub const drive_parts = 1e12
+
+// A drive that's meant to be halfway between two codes can fall short in two ways. That rounding
+// takes off up to half a part. And the rounding in the angles and positions that it comes from
+// takes off a share of the drive itself.
+const rounding_allowance = 0.5 / drive_parts
+const geometry_allowance = 1e-11
+
 // Code 0 is off, and `max_code` is full drive. Each code below that is `step_db` weaker than
 // the one above it, or with no step, the drive is in proportion to the code.
 // With a `min_code`, the codes from 1 up to just below it aren't used.
@@ -23,9 +33,10 @@ fn Attenuator.level(self, position: F64) -> F64 {
   F64(10.0).pow((position - F64(@max_code)) * step_db / 20.0)
 }
 
-// The lowest drive that counts as halfway from the code below to this one. A drive is rounded
-// to 12 places, and the angles and positions that it comes from can take off a little more.
-fn Attenuator.threshold(self, code: Int) -> F64 { @level(F64(code) - 0.5) * (1.0 - 1e-11) - 5e-13 }
+// The lowest drive that counts as halfway from the code below to this one.
+fn Attenuator.threshold(self, code: Int) -> F64 {
+  @level(F64(code) - 0.5) * (1.0 - geometry_allowance) - rounding_allowance
+}
 
 // Whether a drive is at least as near to this code, or to one above it, as to the code below.
 fn Attenuator.reaches(self, drive: F64, code: Int) -> Bool {
@@ -35,26 +46,36 @@ fn Attenuator.reaches(self, drive: F64, code: Int) -> Bool {
 
 // Returns the nearest code on the attenuator's scale. A tie goes to the higher one.
 pub fn Attenuator.code(self, drive: F64) -> Int {
+  // The allowance for ties, as README.md gives it. The claims have their own copy, so that they
+  // fail if `threshold` or `drive_parts` changes it.
+  spec half_of_12th_place = 5e-13
+  spec share_of_level = 1e-11
+
   claim 0 <= result <= @max_code
   claim if drive <= 0.0 { result == 0 }
   claim if drive >= 1.0 { result == @max_code }
 
-  // On a linear scale, it's off by at most half a code, and the rounding that makes a tie.
+  // On a linear scale, it's off by at most half a code and that allowance. This counts in codes,
+  // where `threshold` counts in drive, so their floats round differently, by a few times 1e-16 of
+  // full drive. A drive that's right on a threshold would break the claim with no room for that.
+  spec float_error = 1e-14
   claim if @step_db is none and 0.0 <= drive <= 1.0 {
-    (F64(result) - drive * F64(@max_code)).abs() <= 0.5 + (5.1e-13 + 1e-11 * drive) * F64(@max_code)
+    (F64(result) - drive * F64(@max_code)).abs()
+      <= 0.5 + (half_of_12th_place + float_error + share_of_level * drive) * F64(@max_code)
   }
 
   // A tie goes up, even if rounding the drive to 12 places has left it short of halfway.
   claim if @step_db is none and 0.0 < drive < 1.0 and result < @max_code {
-    (drive + 5e-13) * F64(@max_code) < F64(result) + 0.5
+    (drive + half_of_12th_place) * F64(@max_code) < F64(result) + 0.5
   }
 
   // On either scale, the drive is between the levels that are half a code to each side, once
-  // that rounding is taken off them.
+  // the allowance is taken off them.
   claim if 0.0 < drive < 1.0 {
-    (result == 0 or drive >= @level(F64(result) - 0.5) * (1.0 - 1e-11) - 5e-13)
+    (result == 0
+        or drive >= @level(F64(result) - 0.5) * (1.0 - share_of_level) - half_of_12th_place)
       and (result == @max_code
-        or not drive >= @level(F64(result + 1) - 0.5) * (1.0 - 1e-11) - 5e-13)
+        or not drive >= @level(F64(result + 1) - 0.5) * (1.0 - share_of_level) - half_of_12th_place)
   }
 
   @search(drive, 0, @max_code)
