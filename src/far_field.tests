@@ -1,7 +1,7 @@
 import math { pi }
 import ./hardware { Attenuator, PhaseShifter }
 import ./lobes
-import ./model
+import ./model { Signal }
 import ./samples { Sketch, Survey, calibrated, ring, with_min_code }
 import ./surface { Direction, Grid }
 
@@ -93,22 +93,16 @@ test "a cut matches a plain sum over the table's codes" (sketch: Sketch, plane: 
   }
 
   table = weights.compute(design)
+  signals = table.weights.map(weight => Signal {
+    size: design.attenuator.drive(weight.attenuator_code),
+    turns: F64(weight.phase_code) / F64(design.shifter.code_count),
+  })
+
   levels = cut(table, plane).coded
   for sample in 7..levels.size by 211 {
     angle = tau * F64(sample) / F64(levels.size) - pi
     toward = model.unit(azimuth, elevation) * angle.cos() + sideways * angle.sin()
-    var re = 0.0, im = 0.0
-    for index, weight in table.weights {
-      radiator = model.radiator(design, index)
-      gain = model.gain(design, radiator.parts(toward))
-      size = design.attenuator.drive(weight.attenuator_code) * gain
-      turns = radiator.position.dot(toward) / 0.0299792458
-        + F64(weight.phase_code) / F64(design.shifter.code_count)
-      re += size * (tau * turns).cos()
-      im += size * (tau * turns).sin()
-    }
-
-    expect levels[sample].is_near(re.hypot(im), 1e-9)
+    expect levels[sample].is_near(model.field(design, signals, toward), 1e-9)
   }
 }
 
@@ -131,28 +125,26 @@ test "both curves match a plain sum through the measured channels" (
   (azimuth, elevation) = (design.beam.azimuth, design.beam.elevation)
   pattern = cut(table, :elevation)
   for is_coded in [true, false] {
+    signals = List.filled_by(table.weights.size, index => {
+      channel = channels[index] else return Signal { size: 0.0, turns: 0.0 }
+      weight = table.weights[index]
+      (drive, shift) = if is_coded {
+        (design.attenuator.drive(weight.attenuator_code), design.shifter.turns(weight.phase_code))
+      } else {
+        (weight.exact.drive, weight.exact.turns)
+      }
+
+      Signal {
+        size: drive * model.from_db(channel.gain_db),
+        turns: shift + channel.degrees / 360.0,
+      }
+    })
+
+    scale = signals.sum(signal => signal.size)
     levels = if is_coded { pattern.coded } else { pattern.exact }
     for sample in 7..levels.size by 211 {
       toward = model.unit(azimuth, elevation + 360.0 * F64(sample) / F64(levels.size) - 180.0)
-      var re = 0.0, im = 0.0, scale = 0.0
-      for index, weight in table.weights {
-        channel = channels[index] else continue
-        (drive, shift) = if is_coded {
-          (design.attenuator.drive(weight.attenuator_code), design.shifter.turns(weight.phase_code))
-        } else {
-          (weight.exact.drive, weight.exact.turns)
-        }
-
-        radiator = model.radiator(design, index)
-        output = drive * model.from_db(channel.gain_db)
-        size = output * model.gain(design, radiator.parts(toward))
-        turns = radiator.position.dot(toward) / 0.0299792458 + shift + channel.degrees / 360.0
-        re += size * (tau * turns).cos()
-        im += size * (tau * turns).sin()
-        scale += output
-      }
-
-      expect levels[sample].is_near(re.hypot(im), 1e-9 * scale)
+      expect levels[sample].is_near(model.field(design, signals, toward), 1e-9 * scale)
     }
   }
 }

@@ -1,7 +1,7 @@
+import ./model { from_db }
+
 const linear = Attenuator { max_code: 63 }
 const half_db = Attenuator { max_code: 63, step_db: 0.5 }
-
-fn from_db(db: F64) -> F64 { F64(10.0).pow(db / 20.0) }
 
 test "a linear attenuator rounds to the nearest code" {
   expect [0.0, 0.007, 0.008, 0.25, 0.5, 1.0].map(a => linear.code(a)) == [0, 0, 1, 16, 32, 63]

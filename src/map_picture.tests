@@ -1,5 +1,5 @@
 import ./hardware { Attenuator, PhaseShifter }
-import ./samples { Extreme, Sketch, calibrated, ring }
+import ./samples { Extreme, Sketch, calibrated, faulty_ring, ring }
 import ./svg_reader { Tag, is_well_nested, key_color, tags }
 
 test "a tile names its element's codes, and is gray if it's off" {
@@ -40,7 +40,7 @@ test "the key counts each kind of inactive element, in the color of its tiles" {
 }
 
 test "dead elements within the horizon have a count and a color of their own" {
-  picture = draw(weights.compute(calibrated(ring, [:dead, :working(60.0, 0.0), none, none])))
+  picture = draw(weights.compute(faulty_ring()))
   expect is_well_nested(picture) and picture.contains(">2 of 12 active<")
 
   layer = section(picture, each("Attenuator codes", "Phase codes"))

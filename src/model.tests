@@ -1,5 +1,6 @@
 // A plain model of the array in textbook trigonometry. It uses none of the program's frames or
 // patterns, so that a slip in those can't be in both.
+import math { tau }
 import vectors { vec3 }
 import ./calibration { Reading }
 import ./design { Design }
@@ -52,6 +53,24 @@ pub fn gain(design: Design, parts: Vector) -> F64 {
       around.cos().powi(2) * parts.z.pow(across) + around.sin().powi(2) * parts.z.pow(along)
     }
   }
+}
+
+// What an element's channel puts out, with its phase in turns.
+pub data Signal { size: F64, turns: F64 }
+
+// Returns the field's magnitude toward a unit vector, from a signal for each index of the table.
+// It's for a sketch, whose frequency is 10 GHz.
+pub fn field(design: Design, signals: [Signal], toward: Vector) -> F64 {
+  var re = 0.0, im = 0.0
+  for index, signal in signals {
+    element = radiator(design, index)
+    size = signal.size * gain(design, element.parts(toward))
+    turns = element.position.dot(toward) / 0.0299792458 + signal.turns
+    re += size * (tau * turns).cos()
+    im += size * (tau * turns).sin()
+  }
+
+  re.hypot(im)
 }
 
 // A working channel. Its gains are in dB from the median.

@@ -2,8 +2,9 @@ import ./calibration { CorrectionDb, GainDb, Reading }
 import ./far_field { sample_angle }
 import ./hardware { Attenuator, MaxCode }
 import ./pattern { ElementPattern }
-import ./samples { Extreme, Sketch, Survey, calibrated, ring, with_min_code }
+import ./samples { Extreme, Sketch, Survey, calibrated, faulty_ring, ring, with_min_code }
 import ./surface { Direction, Grid, Surface }
+import ./svg_reader { to_number }
 
 test "the summary tells the elements beyond the horizon from those that are too weak" {
   coarse = Design { ..ring, taper: :hann, attenuator: Attenuator { max_code: 3 } }
@@ -12,7 +13,7 @@ test "the summary tells the elements beyond the horizon from those that are too 
 }
 
 test "with a calibration, the summary and the table say which elements are dead" {
-  table = weights.compute(calibrated(ring, [:dead, :working(60.0, 0.0), none, none]))
+  table = weights.compute(faulty_ring())
   expect summary(table, []).lines()[2] == "inactive: 10 (7 beyond the horizon, 1 too weak, 2 dead)"
   expect table_csv(table).lines()[5].starts_with("0,4,0,32,dead,0.000000,180.000,60.000,")
   expect summary(weights.compute(calibrated(ring, [])), []).lines()[2]
@@ -20,9 +21,7 @@ test "with a calibration, the summary and the table say which elements are dead"
 }
 
 test "the raised count leaves out the dead, those beyond the horizon and those already there" {
-  // The codes in view are 0 for the two that are dead, 0 for one that's too weak, and 63 twice.
-  design = calibrated(ring, [:dead, :working(60.0, 0.0), none, none])
-  expect summary(weights.compute(with_min_code(design, 63)), []).lines()[1..4] == [
+  expect summary(weights.compute(with_min_code(faulty_ring(), 63)), []).lines()[1..4] == [
     "active: 3",
     "inactive: 9 (7 beyond the horizon, 0 too weak, 2 dead)",
     "raised: 1 to code 63",
@@ -104,7 +103,7 @@ test "any calibrated design's last line has only real numbers" (extreme: Extreme
     return
   }
 
-  expect number(level.trim_suffix(" dB")).is_finite() and level != "-0.0 dB"
+  expect to_number(level.trim_suffix(" dB")).is_finite() and level != "-0.0 dB"
 }
 
 // A main lobe whose field falls by a tenth with each degree, and a sidelobe at 90 degrees.
@@ -121,8 +120,6 @@ test "a cut is described by what the codes give, and not by the exact weights" {
   expect describe_lobes(Cut { ..cut, coded: List.filled(360, 0.0) }) == "no beam"
 }
 
-fn number(cell: Str) -> F64 { cell.to_float() else panic("{cell} isn't a number") }
-
 test "each line of the CSV reads back as its element's weight" (sketch: Sketch) {
   design = sketch.design()
   table = weights.compute(design)
@@ -136,14 +133,14 @@ test "each line of the CSV reads back as its element's weight" (sketch: Sketch) 
     expect status == weight.status().name
 
     exact = weight.exact
-    expect number(amplitude).is_near(exact.drive, 5.01e-7)
-    expect number(off_axis).is_near(exact.off_axis, 5.01e-4)
+    expect to_number(amplitude).is_near(exact.drive, 5.01e-7)
+    expect to_number(off_axis).is_near(exact.off_axis, 5.01e-4)
     for axis, cell in [x, y, z] {
-      expect number(cell).is_near(exact.element.position.component(axis), 5.01e-7)
+      expect to_number(cell).is_near(exact.element.position.component(axis), 5.01e-7)
     }
 
-    turns_apart = number(degrees) / 360.0 - exact.turns
-    expect 0.0 <= number(degrees) < 360.0
+    turns_apart = to_number(degrees) / 360.0 - exact.turns
+    expect 0.0 <= to_number(degrees) < 360.0
     expect turns_apart.is_near(turns_apart.round(), 5.01e-4 / 360.0)
   }
 }

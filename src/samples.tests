@@ -85,6 +85,11 @@ pub fn calibrated(
   Design { ..design, calibration: Calibration(grid, listed, max_correction) }
 }
 
+// The ring, with each status. Its five elements in view are in columns 4 to 8. The outer two are
+// dead, and the one in column 5 has 60 dB of gain, so its drive is too weak for code 1. The other
+// two get code 63. Column 0 is dead too, but is among the seven beyond the horizon.
+pub fn faulty_ring() -> Design { calibrated(ring, [:dead, :working(60.0, 0.0), none, none]) }
+
 pub fn with_min_code(design: Design, min_code: MaxCode?) -> Design {
   Design { ..design, attenuator: Attenuator { ..design.attenuator, min_code } }
 }

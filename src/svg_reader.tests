@@ -19,7 +19,7 @@ pub fn Tag.attribute(self, name: Str) -> Text {
   rest.cut('"').0
 }
 
-fn to_number(text: Str) -> F64 { text.to_float() else panic("{text} isn't a number") }
+pub fn to_number(text: Str) -> F64 { text.to_float() else panic("{text} isn't a number") }
 
 pub fn Tag.number(self, name: Str) -> F64 { to_number(@attribute(name)) }
 

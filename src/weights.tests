@@ -1,7 +1,7 @@
 import ./calibration { Reading }
 import ./hardware { Attenuator, MaxCode }
 import ./model
-import ./samples { Extreme, Few, Sketch, Survey, calibrated, ring, with_min_code }
+import ./samples { Extreme, Few, Sketch, Survey, calibrated, faulty_ring, ring, with_min_code }
 import ./surface { Direction, Grid, Surface }
 
 test "a ring's codes, worked out by hand" {
@@ -18,8 +18,7 @@ test "an element that rounds to code 0 is counted as inactive" {
 }
 
 test "a dead channel is counted as dead, unless it's beyond the horizon" {
-  // Of the five elements in view, the outer two are dead, and one is too strong to need any drive.
-  table = compute(calibrated(ring, [:dead, :working(60.0, 0.0), none, none]))
+  table = compute(faulty_ring())
   expect table.weights[..9].map(weight => weight.status())
     == List.filled(4, Status.beyond_horizon) + [:dead, :too_weak, :active, :active, :dead]
   expect table.counts() == Counts { active: 2, beyond_horizon: 7, too_weak: 1, dead: 2 }
@@ -131,7 +130,7 @@ test "codes below the lowest are raised to it, and the others stay" {
 }
 
 test "a lowest code switches on a channel that was too weak, but not one that's dead" {
-  design = with_min_code(calibrated(ring, [:dead, :working(60.0, 0.0), none, none]), 5)
+  design = with_min_code(faulty_ring(), 5)
   expect attenuator_codes(design) == [0, 0, 0, 0, 0, 5, 63, 63, 0, 0, 0, 0]
   expect compute(design).counts() == Counts { active: 3, beyond_horizon: 7, too_weak: 0, dead: 2 }
 }
