@@ -50,13 +50,9 @@ pub fn off_axis(element: Element, beam: Direction) -> F64 {
 pub type HeldOff = beyond_horizon | dead
 
 fn held_off(design: Design, element: Element) -> HeldOff? {
-  if is_beyond_horizon(design, element) { return :beyond_horizon }
+  if off_axis(element, design.beam) > design.cutoff { return :beyond_horizon }
   if design.channel(element).is_dead { return :dead }
   none
-}
-
-fn is_beyond_horizon(design: Design, element: Element) -> Bool {
-  off_axis(element, design.beam) > design.cutoff
 }
 
 // How many wavelengths nearer an element is than the origin to a distant point along the beam. Its
@@ -86,6 +82,7 @@ pub fn excite(design: Design) -> List<Excitation> {
     if design.channel(excited.element).is_dead { excited.drive == 0.0 }
   }
 
+  // An element is held off just if it's beyond the horizon or dead, and the horizon comes first.
   claim every excited in result {
     (excited.held_off == :beyond_horizon) == (excited.off_axis > design.cutoff)
       and (excited.held_off is none)
@@ -101,9 +98,16 @@ pub fn excite(design: Design) -> List<Excitation> {
 
   elements = surface.place(design.surface, design.grid)
   holds = elements.map(element => held_off(design, element))
-  in_use = elements.filter(element => untapered(design, element) > 0.0)
+  var in_use = List<Element>()
+  for index, element in elements {
+    if untapered(design, element, holds[index]) > 0.0 { in_use.push(element) }
+  }
+
   aperture = Aperture.of(design, in_use)
-  strengths = elements.map(element => strength(design, aperture, element))
+  strengths = List.filled_by(elements.size, index => {
+    strength(design, aperture, elements[index], holds[index])
+  })
+
   amplitudes = normalize(strengths)
   drives = normalize(List.filled_by(elements.size, index => {
     if holds[index] is not none { return 0.0 }
@@ -126,10 +130,10 @@ pub fn excite(design: Design) -> List<Excitation> {
   })
 }
 
-fn strength(design: Design, aperture: Aperture, element: Element) -> Magnitude {
-  claim if is_beyond_horizon(design, element) { result == 0.0 }
+fn strength(design: Design, aperture: Aperture, element: Element, hold: HeldOff?) -> Magnitude {
+  claim if hold == :beyond_horizon { result == 0.0 }
 
-  full = untapered(design, element)
+  full = untapered(design, element, hold)
   if full == 0.0 { return 0.0 }  // It's no part of the aperture.
   (across, up) = aperture.locate(element)
   design.taper.at(across) * design.taper.at(up) * full
@@ -137,10 +141,10 @@ fn strength(design: Design, aperture: Aperture, element: Element) -> Magnitude {
 
 // Returns 0 for an element that the cutoff or the weighting switches off. A dead channel keeps its
 // strength, so that the taper doesn't move.
-fn untapered(design: Design, element: Element) -> Magnitude {
-  claim if is_beyond_horizon(design, element) { result == 0.0 }
+fn untapered(design: Design, element: Element, hold: HeldOff?) -> Magnitude {
+  claim if hold == :beyond_horizon { result == 0.0 }
 
-  if is_beyond_horizon(design, element) { return 0.0 }
+  if hold == :beyond_horizon { return 0.0 }
   local = local_beam(element, design.beam)
   gain = design.pattern.gain(local)
   match design.weighting {

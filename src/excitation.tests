@@ -164,9 +164,10 @@ test "an amplitude is the drive that there would be with no calibration" (
 test "a drive is the unrounded amplitude over its channel's gain" (sketch: Sketch, survey: Survey) {
   design = sketch.design()
   (plain, channels) = (excite(design), model.channels(design, survey))
-  elements = plain.map(excited => excited.element)
-  aperture = Aperture.of(design, elements.filter(element => untapered(design, element) > 0.0))
-  strengths = elements.map(element => F64(strength(design, aperture, element)))
+  in_use = plain.filter(excited => untapered(design, excited.element, excited.held_off) > 0.0)
+  aperture = Aperture.of(design, in_use.map(excited => excited.element))
+  strengths =
+    plain.map(excited => F64(strength(design, aperture, excited.element, excited.held_off)))
   full = strengths.max() else panic("a grid isn't empty")
   needed = List.filled_by(plain.size, index => {
     channel = channels[index] else return 0.0
