@@ -38,14 +38,11 @@
 - Drives come from the unrounded amplitudes, and are then rounded to 1e-12 of the strongest. An
   element whose amplitude is more than 246 dB down gets a drive of 0, whatever the calibration. So
   does one whose gain toward the beam is too small for a float, unless the weighting is `taper-only`.
-- An element within the horizon whose drive rounds to code 0 is inactive too, as "too weak". With
-  `--attenuator-step`, that's one that's more than half a step below code 1.
+- With `--attenuator-step`, a drive rounds to code 0 if it's more than half a step below code 1.
 - If the codes are so close that a drive ties with several, it gets the highest.
 - Phases are relative to the point on the axis at row 0. An inactive element still has its phase code.
 - The phases don't correct for the element pattern, which pulls the peak toward where the elements
   face. With `cos:4`, a 13° beam that's steered 60° up peaks 9° low.
-- With `--attenuator-min` and a cutoff of 90 or more, the elements that `equalize` or `matched` had
-  left off for facing away from the beam are raised too.
 
 ### The cuts
 - "No field" in the steering direction includes a null, the very edge of a lobe, such as `cos:1`
@@ -68,7 +65,7 @@
   strengthens the beam, the curve before quantizing sits lower in the picture.
 
 ### Calibration
-- A channel that isn't listed is limited if the median is more than `--max-correction` above 0 dB.
+- A channel that isn't listed can be limited too, if the median is far enough above 0 dB.
 - A channel's distance below the median and `--max-correction` are rounded to 1e-9 dB before they're
   compared, so that -7.1 is exactly 6 below -1.1.
 - A calibration can lift an element that was too weak for code 1, and can leave a channel that's far

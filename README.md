@@ -1,18 +1,21 @@
 # conformal
 
-Computes steering weights for an antenna array on a cylinder or a cone. Each element faces along
-the surface's normal, and is switched off if that's further from the beam than the horizon cutoff.
+`conformal` is for antenna engineers who put an array on a cylinder or a cone, where every element
+faces a different way. You give it the surface, the grid of elements and the direction of the beam.
+It works out the attenuator code and the phase code that each element needs, and draws the pattern
+that those codes give. Each element faces along the surface's normal. One that faces further from
+the beam than the cutoff angle is *beyond the horizon*, and is switched off.
 
-    stet release -o out/conformal    # builds it
+## Running it
+These commands build the program, and steer a mast of 12 by 64 elements to 40° of azimuth and 15° of
+elevation:
+
+    stet release -o out/conformal
 
     out/conformal cylinder --radius 0.15 --rows 12 --columns 64 --row-spacing 0.015 \
       --frequency 10 --taper taylor:30 --azimuth 40 --elevation 15 --out tmp/mast
 
-    out/conformal cone --radius 0.12 --half-angle 20 --rows 14 --columns 48 --row-spacing 0.015 \
-      --stagger --frequency 10 --element cos:1.5,1 --taper hann --azimuth -30 --elevation 45 \
-      --attenuator-step 0.5 --phase-codes 16 --out tmp/nose
-
-The first of those prints:
+It prints this summary:
 
     elements: 768
     active: 312
@@ -31,6 +34,24 @@ It saves three files in the `--out` folder:
 It exits with 2 for a mistake in the options or the calibration file, and with 1 if it can't read
 that file, or can't save or print the results.
 
+A cone also needs its half angle:
+
+    out/conformal cone --radius 0.12 --half-angle 20 --rows 14 --columns 48 --row-spacing 0.015 \
+      --stagger --frequency 10 --element cos:1.5,1 --taper hann --azimuth -30 --elevation 45 \
+      --attenuator-step 0.5 --phase-codes 16 --out tmp/nose
+
+## From amplitudes to codes
+- An element's *amplitude* is what the taper and the weighting ask it to put out, as a share of the
+  strongest element's.
+- Its *channel* is the hardware that feeds it. A calibration file can give each channel's measured
+  gain and phase, or say that it's *dead*.
+- Its *drive* is what its channel has to be given. That's the amplitude divided by the channel's
+  gain, and scaled so that the strongest drive is 1. With no calibration, the drive is the amplitude.
+  The table's `amplitude` column holds the drive.
+- Its attenuator code is the nearest one to its drive, so the strongest drive gets the maximum code.
+  An element is *active* unless that code is 0. A working element within the horizon that gets code
+  0 is counted as *too weak*.
+
 ## Options
 `--help` lists them all, with their defaults. Lengths are in meters, angles in degrees and the
 frequency in GHz. The surface's axis is z, and a cone's tip points up it. Row 0 is at z = 0, and the
@@ -42,7 +63,7 @@ columns are centered on +x. Azimuth runs from +x toward +y, and elevation toward
 | `--taper` | `uniform`, `cosine`, `hann`, `hamming`, or `taylor:DB` for sidelobes DB down. It's laid across and up the array as the beam sees it |
 | `--weighting` | `equalize` corrects for each element's gain and crowding, so that the aperture follows the taper. `matched` multiplies the taper by the gain, for the strongest beam. `taper-only` ignores the gain |
 | `--cutoff` | The furthest that an element's boresight may be from the beam |
-| `--attenuator-max` | The code for full amplitude. Code 0 is off, and a higher code is stronger. Codes are linear in amplitude, or `--attenuator-step` dB apart |
+| `--attenuator-max` | The code for the strongest drive. Code 0 is off, and a higher code is stronger. Codes are in proportion to the drive, or `--attenuator-step` dB apart |
 | `--attenuator-min` | The lowest code for an active element, from 1 to the maximum. Lower codes are raised to it, which can raise the sidelobes |
 | `--phase-codes` | How many codes make a turn. Code k advances the phase by k/count of a turn |
 | `--calibration` | A file of measured and dead channels to correct the codes for |
@@ -75,13 +96,13 @@ that's narrower than the samples. `cos:0.25` elements can make one that's 0.2 dB
 ## A lowest attenuator code
 With `--attenuator-min N`, an element whose drive rounds to a code below N gets N instead, even if
 it rounds to 0. That's after any calibration, and nothing is rescaled. Elements beyond the horizon
-and dead channels stay off.
+and dead channels stay off. This panel keeps its taper's edges on a 5-bit attenuator's scale:
 
     out/conformal cylinder --radius 0.15 --rows 12 --columns 20 --arc 112 --row-spacing 0.015 \
       --frequency 10 --taper hamming --attenuator-max 31 --attenuator-step 0.5 \
       --attenuator-min 1 --out tmp/panel
 
-prints:
+It prints:
 
     elements: 240
     active: 240
@@ -92,6 +113,13 @@ prints:
 
 **It can raise the sidelobes,** since it flattens the taper's edges. Without it, this panel's beam is
 10.53° by 13.95°, with sidelobes of -26.6 and -29.6 dB.
+
+**It raises an element whose drive is 0.** With a cutoff of 90 or more, that switches on elements
+that don't face the beam.
+
+**It also raises a channel that's far too strong,** so list that one as dead. The calibration example
+below has a channel at +40 dB. With `--attenuator-max 31 --attenuator-step 0.5`, adding
+`--attenuator-min 1` takes its azimuth sidelobe from -16.6 to -5.2 dB.
 
 The table's codes and statuses, the counts, the map, and the cuts from the codes follow the raised
 codes. The table's `amplitude`, the curves before quantizing and the `calibration` line don't.
@@ -116,20 +144,24 @@ spelled or linked, the run exits with 2 and saves nothing. A file that's bad or 
 refused for that first.
 
 - Gains are relative to the median, in dB, of all the grid's working channels.
-- An element's *drive* is its usual amplitude divided by its channel's gain, and the strongest drive
-  gets the maximum code. The channel's phase is subtracted from the element's.
+- The drive makes up for the channel's gain, and the channel's phase is subtracted from the
+  element's.
 - A channel that's more than `--max-correction` below the median is *limited*. It's driven as if it
   were just that far below, so that it doesn't drag the whole array down.
 - A dead channel gets attenuator code 0 and keeps its usual phase code. The taper doesn't move.
   Within the horizon, its status is `dead` and it's black on the map.
 
-The table's `amplitude` and `phase_deg` are then the drive and the corrected phase, and the cuts show
-what radiates through the measured channels. With the file above in cal.csv,
+**Channels that aren't listed count toward the median at 0 dB,** so center a file for one sector on
+0 dB. Otherwise every channel in it can be limited. If 20 of 48 channels are listed at -10 to -12 dB,
+the median is still 0 dB, so all 20 are limited and their differences in gain aren't corrected.
+
+The table's `phase_deg` is the corrected phase, and the cuts show what radiates through the measured
+channels. To try it, save the file above as cal.csv, and run:
 
     out/conformal cylinder --radius 0.06 --rows 4 --columns 24 --row-spacing 0.015 \
       --frequency 10 --taper taylor:25 --azimuth 20 --calibration cal.csv --out tmp/measured
 
-prints:
+It prints:
 
     elements: 96
     active: 38
@@ -142,20 +174,20 @@ The last line counts over the whole grid, beyond the horizon too. `beam` compare
 steering direction, before quantizing, with the uncalibrated design's on channels that all have the
 median gain and no phase error. If there's no field there, the line ends with `no beam`.
 
-## What's proved, and what's tested
-These are proved for every table that the program computes. With a calibration, "amplitude" means
-the drive.
+## What's proved
+The proofs cover the step from computed angles and drives to codes. These hold for every table that
+the program computes:
 
 - The table lists each row and column of the grid once, row by row.
 - An element that faces further from the beam than the cutoff gets attenuator code 0, and is counted
   as beyond the horizon. No other element is counted that way.
 - A dead channel gets attenuator code 0. Within the horizon it's counted as dead, and no other
   element is.
-- Every amplitude is from 0 to 1, and every attenuator code from 0 to the maximum. The strongest
-  element gets the maximum, unless every amplitude is 0.
-- A weaker element never gets a higher attenuator code than a stronger one.
-- Each attenuator code is the nearest one to its amplitude, unless it was raised. A tie goes to
-  the higher code, and an amplitude of 0 rounds to code 0.
+- Every drive is from 0 to 1, and every attenuator code from 0 to the maximum. The strongest drive
+  gets the maximum, unless every drive is 0.
+- A weaker drive never gets a higher attenuator code than a stronger one.
+- Each attenuator code is the nearest one to its drive, unless it was raised. A tie goes to the
+  higher code, and a drive of 0 rounds to code 0.
 - With `--attenuator-min N`, every working element within the horizon is active, with a code of at
   least N. A code that would round to less becomes N, and the others stay as they round.
 - `--attenuator-min` never changes a phase code.
@@ -167,40 +199,38 @@ the drive.
 - The summary's counts of elements are the table's. `active` counts the nonzero attenuator codes,
   `inactive` the rest, and `raised` the codes that were raised.
 
-"Nearest" allows for the program's rounding. On both kinds of attenuator, an amplitude is a tie if
-it's short of halfway by at most 5e-13 of full amplitude plus 1e-11 of the halfway level. That's
+It's also proved that nothing is saved until the calibration file has been checked against the
+results.
+
+"Nearest" allows for the program's rounding. On both kinds of attenuator, a drive is a tie if it's
+short of halfway by at most 5e-13 of the strongest drive plus 1e-11 of the halfway level. That's
 under a millionth of a dB down to -100 dB, and 0.04 dB at -200 dB. "Half a phase code" allows for a
 millionth of a code, plus 1e-15 of the phase before it's wrapped.
 
-**The proofs cover the step from computed angles and amplitudes to codes.** What comes before and
-after that is only tested:
+Every run checks that no amplitude or drive is negative, infinite or NaN, and that no phase is over
+a million turns. If one were, the program would stop before it saved anything.
 
-- Reading the options and the calibration file.
-- Working out the positions, the angles from the beam, the wavelength, and the level of each code
-  with `--attenuator-step`.
-- Working out the amplitudes within the horizon. So it isn't proved that the right elements there
-  are on, that `--attenuator-min` leaves their amplitudes alone, or that one that should be
-  halfway between two codes comes out near enough to be a tie.
-- Printing the summary, and saving the table as CSV.
+## What's only tested
+None of this is proved:
 
-It's also proved that nothing is saved until the calibration file has been checked against the
-results. That the check knows them under any path is only tested.
-
-Checked on every run: no amplitude is negative, infinite or NaN, and no phase is over a million
-turns. If one were, the program would stop before it saved anything. That no accepted design stops
-it, in this way or another, is only tested.
-
-The tests check these, which aren't proved:
-
-- The positions, orientations, element patterns, weightings and cuts, by hand and against a plain
-  model in textbook trigonometry.
-- The tapers, against their published sidelobes, and how they're laid over the aperture, against its
-  true outline.
-- The median, the limit, the drives, the cuts through measured channels and the summary's
-  `calibration` line, by hand and mostly against the same model.
-- That perfect channels give the same table as no file, on generated designs.
-- The calibration file, by reading back generated ones, and with each kind of mistake.
-- The beamwidths and sidelobes, on patterns whose answers are known. On generated ones, the 0.1 dB
-  rule, that a faint or far-off lobe is measured from its top, and that no figure is infinite.
-- The CSV and the pictures, by reading them back.
-- The command line and the saving of files, with a failing disk and with two runs at once.
+- **Reading the options and the calibration file.** The tests try each kind of mistake, and read
+  back generated files.
+- **The geometry.** The positions, the orientations, the angles from the beam, the wavelength and the
+  element patterns are checked by hand and against a plain model in textbook trigonometry.
+- **The amplitudes and drives within the horizon.** The weightings, the median, the limit and the
+  drives are checked by hand and mostly against that model. The tapers are checked against their
+  published sidelobes, and the way they're laid over the aperture against its true outline. So it's
+  only tested that the right elements there are on, that `--attenuator-min` leaves their drives
+  alone, that a drive that should be halfway between two codes comes out near enough to be a tie, and
+  that perfect channels give the same table as no file.
+- **The level of each code** with `--attenuator-step`, which is checked against a logarithm.
+- **The cuts and the summary's `calibration` line,** which are checked by hand and mostly against the
+  model, through measured channels too.
+- **The beamwidths and sidelobes.** They're checked on patterns whose answers are known. Generated
+  patterns check the 0.1 dB rule, that a faint or far-off lobe is measured from its top, and that no
+  figure is infinite.
+- **Printing and saving.** The tests read back the summary, the CSV and the pictures. They also try a
+  failing disk, and two runs at once.
+- **Recognizing the calibration file among the results,** however its path is spelled or linked.
+- **Finishing.** Generated designs at the options' limits check that no accepted design stops the
+  program, by failing the checks above or in any other way.

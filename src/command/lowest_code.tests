@@ -146,6 +146,21 @@ test "dead channels and those beyond the horizon aren't raised" with scenarios {
   })
 }
 
+test "a channel that's far too strong spoils the sidelobes once it's raised" with scenarios {
+  design = "{cylinder_4_by_24} --taper taylor:25 --azimuth 20"
+  hardware = "--attenuator-max 31 --attenuator-step 0.5"
+  (gain, lowest, sidelobe) = each(
+    ("40", "", "-16.6"),
+    ("40", "--attenuator-min 1", "-5.2"),
+    ("dead", "--attenuator-min 1", "-16.6"),
+  )
+  file = "{header}\n1,13,dead,\n2,1,dead,\n0,14,{gain},-20\n1,2,-20,0\n"
+  with_tool(() => {
+    result = run_calibrated("{design} {hardware} {lowest}", file)
+    expect result.stdout.contains("highest sidelobe {sidelobe} dB\nelevation cut:")
+  })
+}
+
 test "a lowest code that the attenuator doesn't have is refused, and nothing is saved"
     with scenarios {
   value = each("32 --attenuator-max 31", "0", "64", "-1", "1.5", "low", "99999999999999999999")
