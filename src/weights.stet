@@ -21,9 +21,9 @@ pub fn Weight.status(self) -> Status {
   }
 }
 
-// Whether `a`'s code has to be at most `b`'s. That's so if its drive is, except in one case. With a
-// lowest code, both drives can be 0, and yet `a` is raised while `b` is held off
-// (see `excitation.HeldOff`).
+// Whether `a`'s code has to be at most `b`'s. Equal drives get equal codes, with one exception.
+// A lowest code raises a drive of 0, unless that element is beyond the horizon or dead, and so is
+// held off (`excitation.HeldOff`). So if `b` is held off, a tie with it doesn't count.
 spec fn is_no_stronger(design: Design, a: Weight, b: Weight) -> Bool {
   if design.attenuator.min_code is not none and b.status() is :beyond_horizon | :dead {
     a.exact.drive < b.exact.drive
